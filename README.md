@@ -1,0 +1,3 @@
+# Translator Chapter Mail Drop
+
+A POP3 server (RFC 1939) where translators collect chapters and editors' questions.

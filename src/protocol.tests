@@ -1,0 +1,29 @@
+test "a keyword may be in either case, and spare spaces are ignored" {
+  expect parse("user Ann") == :user("Ann")
+  expect parse("Stat") == :stat
+  expect parse("LIST ") == :list_all
+  expect parse("LIST  007 ") == :list(7)
+  expect parse("retr 2") == :retr(2)
+  expect parse("DELE 3") == :dele(3)
+  expect parse("NOOP") == :noop
+  expect parse("RSET") == :rset
+  expect parse("quit") == :quit
+}
+
+test "a password is taken exactly as it was sent" (password: List<u8>) {
+  expect parse(concat(["PASS ", password])) == :pass(password)
+}
+
+test "a message number is one run of digits" {
+  keyword = each("LIST", "RETR", "DELE")
+  argument = each("one", "-1", "+1", "1.0", "1 2", "18446744073709551617")
+  expect parse("{keyword} {argument}") is none
+}
+
+test "anything else isn't a command" {
+  expect parse(each("", "USER", "USER a b", "PASS", "RETR", "DELE", "STAT 1", "QUIT now")) is none
+}
+
+test "only the word QUIT signs off" (line: List<u8>) {
+  if parse(line) is some(:quit) { expect line.trim().equals_no_case_ascii("QUIT") }
+}
