@@ -1,15 +1,27 @@
 // The command line. README.md says how to use it.
 import cli
+import error
+import io
 import net
+import system
 import tasks
+import terminal
 import server/listener
+import ./accounts
+import ./mailbox
 import ./session
 
 // A POP3 server where translators collect their chapters.
-type Action =
-  | serve(Serve)  // serve the mailboxes until stopped
+data Options {
+  data: cli.File?,  // the folder that holds the accounts and the mail (data by default)
+  action: Action,
+}
 
-Action is cli.Cli
+Options is cli.Cli { action as "COMMAND" }
+
+type Action =
+  | serve(Serve)              // serve the mailboxes until stopped
+  | set_password(name: Text)  // add a translator, or change their password
 
 data Serve {
   listen: net.Address,         // where mail programs connect
@@ -18,8 +30,11 @@ data Serve {
 
 // The exit code is 2 for a bad command line, and 1 for any other failure.
 fn main() {
-  match cli.read<Action>("maildrop") {
-    :serve(options) => serve(options.listen, options.idle_limit)
+  options = cli.read<Options>("maildrop")
+  data: Path = options.data?.path() else "data"
+  match options.action {
+    :serve(serving) => serve(serving.listen, serving.idle_limit)
+    :set_password(name) => set_password(data, name)
   }
 }
 
@@ -33,4 +48,27 @@ fn serve(address: net.Address, idle_limit: Duration) {
     session.send_goodbye,
   )
   if not has_listened { tasks.quit(1) }
+}
+
+fn set_password(data: Path, given_name: Str) {
+  name = accounts.parse_name(given_name) else fail cli.invalid(
+    "maildrop",
+    "a name has 1 to 40 letters, digits or any of . _ - @, and can't begin with a period",
+  )
+  password_hash = accounts.hash_password(read_password())
+
+  // The mailbox comes first, so that a crash can't leave an account without one.
+  mailbox.create(data, name)
+  accounts.save(data, name, password_hash)
+  Console.print("saved the password for {name}")
+}
+
+// Asks on the terminal if there is one, and otherwise takes the first line of standard input.
+fn read_password() -> Text {
+  line = terminal.read_secret("New password: ") catch terminal.NoTerminal(_) {
+    io.read_stdin_line(system.no_limit)
+  }
+
+  password = line else fail error.other("no password was given")
+  password.utf8() else fail error.other("the password isn't UTF-8")
 }

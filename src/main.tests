@@ -1,5 +1,8 @@
 // These tests run the real main on a simulated network, disk and clock.
-import server/scenarios { checkpoint, send_sigterm, wait, write_bytes }
+import server/scenarios {
+  checkpoint, count_writes_containing, main_host, read_file, run_command, send_sigterm, wait,
+  write_bytes,
+}
 
 const greeting = "+OK mail drop ready\r\n"
 
@@ -66,5 +69,33 @@ test "a shutdown doesn't wait for an idle client" with scenarios {
     send_sigterm()
     expect since.exit_codes() == [0]
     expect checkpoint().at - since.at < 1000
+  })
+}
+
+// ## Accounts
+
+fn try_password(name: Str, password: Str) -> Int {
+  run_command("set-password {name}", "{password}\n").exit_code
+}
+
+test "a new account gets a mailbox, and only its password's hash is saved" with scenarios {
+  scenarios.run(main, autostart: false, () => {
+    expect try_password("Ann", "quill and ink") == 0
+    expect read_file("data/accounts/ann") is not none
+    expect main_host().edit_disk(disk => disk.is_folder("data/mail/ann"))
+    expect count_writes_containing("quill and ink") == 0
+  })
+}
+
+test "a bad name or password makes no account" with scenarios {
+  scenarios.run(main, autostart: false, () => {
+    expect try_password("../ann", "quill and ink") == 2
+    expect run_command("set-password ann").exit_code == 1
+    for password in ["", "short", "password", "é".repeat(121)] {
+      expect try_password("ann", password) == 1
+    }
+
+    expect read_file("data/accounts/ann") is none
+    expect not main_host().edit_disk(disk => disk.is_folder("data/mail"))
   })
 }
