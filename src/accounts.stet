@@ -1,7 +1,9 @@
 // Translators' names and passwords. An account is the file accounts/NAME in the data folder, which
 // holds the password's hash. It's read at each sign-in, so a change needs no restart.
 import io
+import net
 import server/account
+import server/credentials
 
 // These keep a password within the line that a mail program sends it on.
 pub const password_rules = account.PasswordRules { max_chars: 240, max_bytes: 240 }
@@ -21,4 +23,33 @@ pub fn hash_password(password: Str) -> Text { account.check_and_hash(password, p
 pub fn save(data: Path, name: Name, password_hash: Str) {
   io.make_private_folders("{data}/accounts")
   io.save_private("{data}/accounts/{name}", password_hash)
+}
+
+// Someone who has given the right password. Only `sign_in` makes one.
+pub type Translator { pub readonly name: Name }
+
+pub type SignInError = wrong | try_later
+
+// An unknown name gets the same answer as a wrong password. The library slows down guessing.
+pub fn sign_in(data: Path, socket: net.Conn, given_name: Str, password: [u8]) -> Translator {
+  attempt = credentials.wrap_password(given_name, password)
+  match account.authenticate_conn(socket, attempt, name => find_account(data, name)) {
+    :known(caller) => {
+      Translator { name: Name.of(caller.caller_id) else panic("find_account returns valid names") }
+    }
+    :unknown | :bad | :bad_with_reason(_) | :expired => fail SignInError.wrong
+    :down | :failed(_) => fail SignInError.try_later
+  }
+}
+
+// Returns the account's name, its hash and its role, which is the same for everyone.
+fn find_account(data: Path, given_name: Str) -> (Text, Text, Int)? {
+  name = try parse_name(given_name)
+  password_hash = io.read_text("{data}/accounts/{name}") catch e {
+    if e.reason is :missing { return none }
+    Log.line("can't read an account: {e}")
+    fail e.error()
+  }
+
+  (name, password_hash, 0)
 }

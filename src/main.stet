@@ -6,6 +6,7 @@ import net
 import system
 import tasks
 import terminal
+import server/account
 import server/listener
 import ./accounts
 import ./mailbox
@@ -33,21 +34,24 @@ fn main() {
   options = cli.read<Options>("maildrop")
   data: Path = options.data?.path() else "data"
   match options.action {
-    :serve(serving) => serve(serving.listen, serving.idle_limit)
+    :serve(serving) => serve(data, serving.listen, serving.idle_limit)
     :set_password(name) => set_password(data, name)
   }
 }
 
-fn serve(address: net.Address, idle_limit: Duration) {
-  has_listened = listener.serve(
-    address.host,
-    address.port,
-    session.listener_options(idle_limit),
-    port => Console.line("listening on {address.line_with_port(port)}"),
-    connection => session.run(edit connection),
-    session.send_goodbye,
-  )
-  if not has_listened { tasks.quit(1) }
+fn serve(data: Path, address: net.Address, idle_limit: Duration) {
+  account.reserve_hash_memory()
+  with account.LoginCache = account.MemoryLoginCache.new() {
+    has_listened = listener.serve(
+      address.host,
+      address.port,
+      session.listener_options(idle_limit),
+      port => Console.line("listening on {address.line_with_port(port)}"),
+      connection => session.run(edit connection, data),
+      session.send_goodbye,
+    )
+    if not has_listened { tasks.quit(1) }
+  }
 }
 
 fn set_password(data: Path, given_name: Str) {

@@ -1,14 +1,22 @@
 // These tests run the real main on a simulated network, disk and clock.
+import tasks
 import server/scenarios {
-  checkpoint, count_writes_containing, main_host, read_file, run_command, send_sigterm, wait,
-  write_bytes,
+  checkpoint, close, count_writes_containing, kill, main_host, power_loss, read_file, run_command,
+  send_sigterm, start, wait, write_bytes,
 }
 
 const greeting = "+OK mail drop ready\r\n"
 
+// Starts the server with empty mailboxes for ann and bo.
 fn with_server(scene: fn()) {
-  scenarios.run(main, settings: ["serve", "--listen", "127.0.0.1:8090"], scene)
+  scenarios.run(main, settings: ["serve", "--listen", "127.0.0.1:8090"], () => {
+    for name in ["ann", "bo"] { expect try_password(name, password_of(name)) == 0 }
+
+    scene()
+  })
 }
+
+fn password_of(name: Str) -> Text { "{name}'s quill and ink" }
 
 // Sends text on the named connection, which stays open, and returns what arrives.
 fn send(client: Str, text: Str) -> Text { write_bytes(client, text, 5s).bytes().utf8_lossy() }
@@ -97,5 +105,142 @@ test "a bad name or password makes no account" with scenarios {
 
     expect read_file("data/accounts/ann") is none
     expect not main_host().edit_disk(disk => disk.is_folder("data/mail"))
+  })
+}
+
+// ## Signing in
+
+const signed_in = "+OK signed in"
+const locked = "-ERR the mailbox is locked by another session"
+const wrong_password = "-ERR wrong name or password"
+
+// Opens a new connection, and returns the reply to PASS. The server has to hang up after a refusal.
+fn try_sign_in(client: Str, name: Str, password: Str) -> Text {
+  connect(client)
+  expect ask(client, "USER {name}") == "+OK now send PASS"
+  reply = write_bytes(client, "PASS {password}\r\n", 5s)
+  line = reply.bytes().utf8_lossy().trim_suffix("\r\n")
+  expect reply.is_closed() == (line != signed_in)
+  line
+}
+
+fn sign_off(client: Str) {
+  reply = write_bytes(client, "QUIT\r\n", 5s)
+  expect reply.bytes() == "+OK goodbye\r\n"
+  expect reply.is_closed()
+}
+
+// Signs in on the connection that has the translator's name.
+fn sign_in(name: Str) {
+  expect try_sign_in(name, name, password_of(name)) == signed_in
+}
+
+test "a translator signs in once, with their name in either case" with scenarios {
+  with_server(() => {
+    since = checkpoint()
+    expect try_sign_in("a", "ANN", password_of("ann")) == signed_in
+    expect ask("a", "NOOP") == "+OK"
+    expect ask("a", "USER bo") == "-ERR already signed in"
+    expect ask("a", "PASS {password_of("bo")}") == "-ERR already signed in"
+    expect since.places_reached(password_of("ann")) == []
+  })
+}
+
+test "a wrong password and an unknown name are refused alike, and lock nothing" with scenarios {
+  with_server(() => {
+    right = password_of("ann")
+    for (name, password) in [
+      ("ann", password_of("bo")),
+      ("ann", ""),
+      ("ann", right.upper_ascii()),
+      ("ann", "{right} "),
+      ("cy", right),
+      ("../accounts/ann", right),
+    ] {
+      expect try_sign_in("a", name, password) == wrong_password
+    }
+
+    sign_in("ann")
+  })
+}
+
+test "PASS has to follow USER" with scenarios {
+  with_server(() => {
+    connect("a")
+    expect ask("a", "PASS {password_of("ann")}") == "-ERR send USER first"
+    _ = ask("a", "USER ann")
+    _ = ask("a", "NOOP")
+    expect ask("a", "PASS {password_of("ann")}") == "-ERR send USER first"
+  })
+}
+
+test "a new password replaces the old one without a restart" with scenarios {
+  with_server(() => {
+    sign_in("ann")
+    sign_off("ann")
+    expect try_password("ann", "ein neues Paßwort") == 0
+    expect try_sign_in("a", "ann", password_of("ann")) == wrong_password
+    expect try_sign_in("a", "ann", "ein neues Paßwort") == signed_in
+  })
+}
+
+test "guessing is slowed down" with scenarios {
+  with_server(() => {
+    replies = tasks.map_index(12, i => try_sign_in("guesser-{i}", "ann", "guess {i}"))
+    expect replies.count(reply => reply == wrong_password) == 5
+    expect replies.count(reply => reply == "-ERR can't check the password now, try again later")
+      == 7
+  })
+}
+
+// ## The lock
+
+test "a session locks its own mailbox, and no other" with scenarios {
+  with_server(() => {
+    sign_in("ann")
+    for name in ["ann", "Ann"] { expect try_sign_in("b", name, password_of("ann")) == locked }
+
+    expect try_sign_in("b", "ann", "a guess") == wrong_password
+    sign_in("bo")
+    expect ask("ann", "NOOP") == "+OK"
+  })
+}
+
+type Ending = dropped | dropped_within_quit | idle | shutdown | killed | power_cut
+
+// Ends ann's session in some way other than QUIT.
+fn interrupt(ending: Ending) {
+  match ending {
+    :dropped => close("ann")
+    :dropped_within_quit => {
+      expect send("ann", "QUIT") == ""
+      close("ann")
+    }
+    :idle => wait(601s, jumps: 3)
+    :shutdown => send_sigterm()
+    :killed => kill()
+    :power_cut => power_loss()
+  }
+
+  if ending is :shutdown | :killed | :power_cut { start([]) }
+}
+
+test "the lock is freed however the session ends" with scenarios {
+  with_server(() => {
+    sign_in("ann")
+    interrupt(each(Ending.all))
+    expect try_sign_in("b", "ann", password_of("ann")) == signed_in
+    sign_off("b")
+    expect try_sign_in("c", "ann", password_of("ann")) == signed_in
+  })
+}
+
+test "of those who sign in at once, exactly one gets the mailbox" with scenarios {
+  with_server(() => {
+    replies = simulate(only: [], () => {
+      tasks.map_index(3, i => try_sign_in("client-{i}", "ann", password_of("ann")))
+    })
+
+    expect replies.sorted() == [signed_in, locked, locked]
   })
 }

@@ -1,6 +1,9 @@
 // One client's connection, from the greeting to the sign-off.
+import io
 import net
 import server/listener { Connection }
+import ./accounts { SignInError }
+import ./mailbox { InUse, Mailbox }
 import ./protocol { Command }
 
 pub fn listener_options(idle_limit: Duration) -> listener.Options {
@@ -9,14 +12,78 @@ pub fn listener_options(idle_limit: Duration) -> listener.Options {
     request_read_timeout: idle_limit,
     write_timeout: idle_limit,
     shutdown_timeout: 4s,
+    evict_when_full: :any_idle,  // until the client signs in
+    files_per_connection: 3,     // the mailbox's folder, its lock and one message
   }
 }
 
-pub fn run(edit connection: Connection) {
+pub fn run(edit connection: Connection, data: Path) {
   reply(edit connection, "+OK mail drop ready")
-  while next_command(edit connection) is not :quit { reply(edit connection, "-ERR sign in first") }
+  inbox = sign_in(edit connection, data) else return
+  connection.evict_when_full = :never
+  reply(edit connection, "+OK signed in")
+  answer_until_quit(edit connection, inbox)
 
+  // The lock goes before the reply, so a client that signs straight back in finds it free.
+  _ = take inbox
   reply(edit connection, "+OK goodbye")
+}
+
+// RFC 1939's AUTHORIZATION state. Returns none if the connection is to be closed.
+fn sign_in(edit connection: Connection, data: Path) -> Mailbox? {
+  var given_name: Text? = none
+  loop {
+    command = next_command(edit connection)
+    previous_name = given_name.take()  // PASS has to be the next command after USER.
+    match command {
+      :user(name) => {
+        given_name = name
+        reply(edit connection, "+OK now send PASS")
+      }
+      :pass(password) if previous_name is some(name) => {
+        return open_mailbox(edit connection, data, name, password)
+      }
+      :pass(_) => reply(edit connection, "-ERR send USER first")
+      :quit => {
+        reply(edit connection, "+OK goodbye")
+        return none
+      }
+      :stat | :list_all | :list(_) | :retr(_) | :dele(_) | :noop | :rset => {
+        reply(edit connection, "-ERR sign in first")
+      }
+    }
+  }
+}
+
+// If the client is refused, this tells it why and returns none.
+fn open_mailbox(edit connection: Connection, data: Path, name: Str, password: [u8]) -> Mailbox? {
+  connection.flush()  // The password may have to wait its turn.
+  mailbox.open(data, accounts.sign_in(data, connection.socket, name, password)) catch e {
+    refusal = match e {
+      SignInError(:wrong) => "wrong name or password"
+      SignInError(:try_later) => "can't check the password now, try again later"
+      InUse(_) => "the mailbox is locked by another session"
+      io.Error(failure) => {
+        Log.line("can't open a mailbox: {failure}")
+        "can't open the mailbox"
+      }
+    }
+
+    reply(edit connection, "-ERR {refusal}")
+    return none
+  }
+}
+
+// RFC 1939's TRANSACTION state. It returns only for QUIT, and fails if the session ends otherwise.
+fn answer_until_quit(edit connection: Connection, _inbox: Mailbox) {
+  loop {
+    match next_command(edit connection) {
+      :noop => reply(edit connection, "+OK")
+      :quit => return
+      :user(_) | :pass(_) => reply(edit connection, "-ERR already signed in")
+      else => reply(edit connection, "-ERR not supported yet")
+    }
+  }
 }
 
 // RFC 1939 has an idle session closed without a word, and the same goes for a shutdown.
