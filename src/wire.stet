@@ -1,0 +1,120 @@
+// How a message's text travels (RFC 1939, section 3). Lines end in CR LF, one that begins with a
+// period gets a second, and a line of just a period ends the message.
+//
+// A message is handled in chunks, so each function takes the byte that came before its text.
+
+// What stands in for the byte before a message's first.
+pub const line_start: u8 = '\n'
+
+pub const terminator = ".\r\n"
+
+pub fn encode(previous: u8, text: [u8]) -> List<u8> {
+  claim result == encoded(previous, text)
+
+  var out = List<u8>(), last = previous
+  for at, byte in text {
+    invariant out + encoded(last, text[at..]) == encoded(previous, text)
+
+    if byte == '.' and last == '\n' { out.push('.') }
+    if byte == '\n' and last != '\r' { out.push('\r') }
+    out.push(byte)
+    last = byte
+  }
+
+  out
+}
+
+// The size of the text as the translator receives it, so with CR LF but without the added periods.
+pub fn received_size(previous: u8, text: [u8]) -> Size {
+  claim result == with_crlf(previous, text).size
+
+  var size = 0, last = previous
+  for at, byte in text {
+    invariant size + with_crlf(last, text[at..]).size == with_crlf(previous, text).size
+    invariant 0 <= size <= 2 * at
+
+    size += if byte == '\n' and last != '\r' { 2 } else { 1 }
+    last = byte
+  }
+
+  size
+}
+
+// ## What's proved
+
+// The text with a CR before each LF that lacks one. This is what a translator should end up with.
+spec fn with_crlf(previous: u8, text: [u8]) -> [u8] {
+  byte = text.first() else return []
+  (if byte == '\n' and previous != '\r' { ['\r', byte] } else { [byte] })
+    + with_crlf(byte, text[1..])
+}
+
+spec fn encoded(previous: u8, text: [u8]) -> [u8] {
+  byte = text.first() else return []
+  sent = if byte == '.' and previous == '\n' {
+    ['.', byte]
+  } else if byte == '\n' and previous != '\r' {
+    ['\r', byte]
+  } else {
+    [byte]
+  }
+
+  sent + encoded(byte, text[1..])
+}
+
+type Position = at_line_start | after_cr | within_line
+
+// What a mail program makes of a reply, by the RFC's words. It's none unless the first line of
+// just a period is the reply's last.
+spec fn client_reads(position: Position, reply: [u8]) -> [u8]? {
+  byte = try reply.first()
+  if position is :at_line_start and byte == '.' {
+    if reply.size >= 3 and reply[1] == '\r' and reply[2] == '\n' {
+      return if reply.size == 3 { [] } else { none }
+    }
+
+    return client_reads(:within_line, reply[1..])
+  }
+
+  next: Position = if byte == '\r' {
+    :after_cr
+  } else if byte == '\n' and position is :after_cr {
+    :at_line_start
+  } else {
+    :within_line
+  }
+
+  [byte] + try client_reads(next, reply[1..])
+}
+
+spec fn last_byte(previous: u8, text: [u8]) -> u8 { text.last() else previous }
+
+spec fn position_after(byte: u8) -> Position {
+  if byte == '\n' { :at_line_start } else if byte == '\r' { :after_cr } else { :within_line }
+}
+
+// Whatever is in its lines, a mail program reads back the whole text, and stops exactly at its end.
+pub proof fn arrives_whole(previous: u8, text: [u8]) {
+  require last_byte(previous, text) == '\n'
+  claim client_reads(position_after(previous), encoded(previous, text) + terminator.bytes)
+    == with_crlf(previous, text)
+
+  if text.size > 0 { arrives_whole(text[0], text[1..]) }
+}
+
+// Line endings apart, nothing is added, lost or changed.
+pub proof fn only_line_endings_change(previous: u8, text: [u8]) {
+  claim with_crlf(previous, text).filter(byte => byte != '\r') == text.filter(byte => byte != '\r')
+
+  if text.size > 0 { only_line_endings_change(text[0], text[1..]) }
+}
+
+// It doesn't matter where one chunk ends and the next begins.
+pub proof fn chunks_join_up(previous: u8, first: [u8], second: [u8]) {
+  spec between = last_byte(previous, first)
+  claim encoded(previous, first) + encoded(between, second) == encoded(previous, first + second)
+  claim with_crlf(previous, first) + with_crlf(between, second)
+    == with_crlf(previous, first + second)
+
+  if first.size > 0 { chunks_join_up(first[0], first[1..], second) }
+}
