@@ -2,6 +2,8 @@
 // message.
 import io
 import ./accounts { Name, Translator }
+import ./listing { Listing, Message }
+import ./wire
 
 // Staff may share the server's group, but this machine's other users have no business in there.
 const folder_mode = 0o770
@@ -13,12 +15,52 @@ pub fn create(data: Path, name: Name) {
 
 // An open mailbox. The system holds the lock for as long as this value lives, so no way of ending
 // a session can leave it behind, and it keeps out a second server on the same data too.
-pub type Mailbox { folder: io.Folder, lock: io.Lock }
+pub type Mailbox { folder: io.Folder, lock: io.Lock, pub readonly listing: Listing }
 
 pub data InUse {}
 
+// Locks the mailbox, and lists the messages that are in it now, oldest first.
 pub fn open(data: Path, owner: Translator) -> Mailbox {
   folder = io.Folder.open_to_edit("{data}/mail/{owner.name}")
   lock = folder.lock(0s) catch io.Error { reason: :busy, .. } { fail InUse {} }
-  Mailbox { folder, lock }
+  var messages = folder.list().filter_map(entry => find_message(folder, entry))
+  messages.sort_by(message => message.stat.modified)
+  Mailbox { folder, lock, listing: Listing(messages) }
+}
+
+// Returns none for what isn't a message, or isn't one yet.
+fn find_message(folder: io.Folder, entry: io.Entry) -> Message? {
+  if entry.stat.kind is not :file or entry.name.starts_with(".") { return none }
+  measure(folder, entry) catch e {
+    match e.reason {
+      // Staff took it away just now.
+      :missing => {}
+      // One file with the wrong permissions shouldn't hold up all the others.
+      :denied => Log.line("leaving out a message that can't be read: {e}")
+      else => fail e
+    }
+
+    return none
+  }
+}
+
+fn measure(folder: io.Folder, entry: io.Entry) -> Message {
+  var size: Size = 0
+  read_chunks(folder.open(entry.name), (previous, chunk) => {
+    size += wire.received_size(previous, chunk)
+  })
+
+  Message { file_name: entry.name, stat: entry.stat, size }
+}
+
+// Calls `use` with each chunk of a message and the byte before it, and ends an unfinished last
+// line.
+fn read_chunks<E>(file: io.File, use: fn(u8, [u8]) fails E | io.Error) {
+  var previous = wire.line_start, at: Size = 0
+  while file.next_at(edit at) is some(chunk) {
+    use(previous, chunk)
+    previous = chunk.last() else panic("a chunk is never empty")
+  }
+
+  if previous != '\n' { use(previous, "\n") }
 }

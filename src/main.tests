@@ -1,8 +1,9 @@
 // These tests run the real main on a simulated network, disk and clock.
+import file_details
 import tasks
 import server/scenarios {
   checkpoint, close, count_writes_containing, kill, main_host, power_loss, read_file, run_command,
-  send_sigterm, start, wait, write_bytes,
+  send_sigterm, start, wait, write_bytes, write_file,
 }
 
 const greeting = "+OK mail drop ready\r\n"
@@ -242,5 +243,66 @@ test "of those who sign in at once, exactly one gets the mailbox" with scenarios
     })
 
     expect replies.sorted() == [signed_in, locked, locked]
+  })
+}
+
+// ## Listing
+
+fn deliver(file_name: Str, text: [u8]) { write_file("data/mail/ann/{file_name}", text) }
+
+// Starts the server with messages of 5, 6 and 7 bytes for ann, and one for bo.
+fn with_mail(scene: fn()) {
+  with_server(() => {
+    deliver("1.eml", "one\r\n")
+    deliver("2.eml", ".two\n")
+    deliver("3.eml", "three")
+    write_file("data/mail/bo/1.eml", "for bo\n")
+    scene()
+  })
+}
+
+test "STAT and LIST give the sizes that will arrive" with scenarios {
+  with_mail(() => {
+    sign_in("ann")
+    expect ask("ann", "STAT") == "+OK 3 18"
+    expect ask("ann", "LIST") == "+OK 3 messages\r\n1 5\r\n2 6\r\n3 7\r\n."
+    expect ask("ann", "LIST 2") == "+OK 2 6"
+    for number in [0, 4, Int.max_value()] {
+      expect ask("ann", "LIST {number}") == "-ERR no such message"
+    }
+
+    sign_in("bo")
+    expect ask("bo", "STAT") == "+OK 1 8"
+  })
+}
+
+test "hidden files and folders aren't messages" with scenarios {
+  with_server(() => {
+    deliver(".draft", "not yet")
+    deliver("archive/old.eml", "long ago")
+    sign_in("ann")
+    expect ask("ann", "STAT") == "+OK 0 0"
+    expect ask("ann", "LIST") == "+OK 0 messages\r\n."
+  })
+}
+
+test "a file that can't be read is logged, and doesn't hold up the rest" with scenarios {
+  with_mail(() => {
+    main_host().run_function(() => file_details.chmod("data/mail/ann/2.eml", 0))
+    since = checkpoint()
+    sign_in("ann")
+    expect ask("ann", "STAT") == "+OK 2 12"
+    expect since.was_logged("2.eml")
+  })
+}
+
+test "a new chapter waits for the next session, where the oldest comes first" with scenarios {
+  with_mail(() => {
+    sign_in("ann")
+    deliver("0.eml", "a new chapter\n")
+    expect ask("ann", "LIST") == "+OK 3 messages\r\n1 5\r\n2 6\r\n3 7\r\n."
+    sign_off("ann")
+    sign_in("ann")
+    expect ask("ann", "LIST") == "+OK 4 messages\r\n1 5\r\n2 6\r\n3 7\r\n4 15\r\n."
   })
 }

@@ -3,8 +3,12 @@ import io
 import net
 import server/listener { Connection }
 import ./accounts { SignInError }
+import ./listing { Row }
 import ./mailbox { InUse, Mailbox }
 import ./protocol { Command }
+import ./wire
+
+const no_such_message = "-ERR no such message"
 
 pub fn listener_options(idle_limit: Duration) -> listener.Options {
   listener.Options {
@@ -75,15 +79,29 @@ fn open_mailbox(edit connection: Connection, data: Path, name: Str, password: [u
 }
 
 // RFC 1939's TRANSACTION state. It returns only for QUIT, and fails if the session ends otherwise.
-fn answer_until_quit(edit connection: Connection, _inbox: Mailbox) {
+fn answer_until_quit(edit connection: Connection, inbox: Mailbox) {
   loop {
     match next_command(edit connection) {
+      :stat => {
+        rows = inbox.listing.rows()
+        reply(edit connection, "+OK {rows.size} {rows.sum(row => row.size)}")
+      }
+      :list_all => send_rows(edit connection, inbox.listing.rows())
+      :list(number) => match inbox.listing.get(number) {
+        some(message) => reply(edit connection, "+OK {number} {message.size}")
+        none => reply(edit connection, no_such_message)
+      }
       :noop => reply(edit connection, "+OK")
       :quit => return
       :user(_) | :pass(_) => reply(edit connection, "-ERR already signed in")
       else => reply(edit connection, "-ERR not supported yet")
     }
   }
+}
+
+fn send_rows(edit connection: Connection, rows: [Row]) {
+  lines = rows.map(row => "{row.number} {row.size}\r\n").join("")
+  connection.send("+OK {rows.size.with_noun("message", "messages")}\r\n{lines}{wire.terminator}")
 }
 
 // RFC 1939 has an idle session closed without a word, and the same goes for a shutdown.
