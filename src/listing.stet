@@ -2,9 +2,8 @@
 import io
 
 pub data Message {
-  file_name: Text,
-  stat: io.Stat,  // the file as it was at sign-in
-  size: Size,     // as the translator receives it
+  file: io.Entry,  // as it was at sign-in
+  size: Size,      // as the translator receives it
 }
 
 // The message numbered n is `messages[n - 1]`.

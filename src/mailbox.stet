@@ -24,7 +24,7 @@ pub fn open(data: Path, owner: Translator) -> Mailbox {
   folder = io.Folder.open_to_edit("{data}/mail/{owner.name}")
   lock = folder.lock(0s) catch io.Error { reason: :busy, .. } { fail InUse {} }
   var messages = folder.list().filter_map(entry => find_message(folder, entry))
-  messages.sort_by(message => message.stat.modified)
+  messages.sort_by(message => message.file.stat.modified)
   Mailbox { folder, lock, listing: Listing(messages) }
 }
 
@@ -33,8 +33,8 @@ fn find_message(folder: io.Folder, entry: io.Entry) -> Message? {
   if entry.stat.kind is not :file or entry.name.starts_with(".") { return none }
   measure(folder, entry) catch e {
     match e.reason {
-      // Staff took it away just now.
-      :missing => {}
+      // Staff are at work on it just now.
+      :missing | :changed => {}
       // One file with the wrong permissions shouldn't hold up all the others.
       :denied => Log.line("leaving out a message that can't be read: {e}")
       else => fail e
@@ -46,21 +46,38 @@ fn find_message(folder: io.Folder, entry: io.Entry) -> Message? {
 
 fn measure(folder: io.Folder, entry: io.Entry) -> Message {
   var size: Size = 0
-  read_chunks(folder.open(entry.name), (previous, chunk) => {
-    size += wire.received_size(previous, chunk)
-  })
-
-  Message { file_name: entry.name, stat: entry.stat, size }
+  MessageFile(folder, entry)
+    .read((previous, chunk) => { size += wire.received_size(previous, chunk) })
+  Message { file: entry, size }
 }
 
-// Calls `use` with each chunk of a message and the byte before it, and ends an unfinished last
-// line.
-fn read_chunks<E>(file: io.File, use: fn(u8, [u8]) fails E | io.Error) {
-  var previous = wire.line_start, at: Size = 0
-  while file.next_at(edit at) is some(chunk) {
+pub fn Mailbox.open_message(self, message: Message) -> MessageFile {
+  MessageFile(@folder, message.file)
+}
+
+// An open file that was still as it had been listed. Staff may replace or rewrite one at any time,
+// and what it holds then isn't the message that has its number. That fails with `:changed`.
+pub type MessageFile { file: io.File, listed: io.Stat }
+
+fn MessageFile.new(folder: io.Folder, entry: io.Entry) -> MessageFile {
+  opened = MessageFile { file: folder.open(entry.name), listed: entry.stat }
+  opened.check_unchanged()
+  opened
+}
+
+fn MessageFile.check_unchanged(self) {
+  if @file.stat() != @listed { fail @file.error(:changed) }
+}
+
+// Calls `use` with each chunk and the byte before it, and ends an unfinished last line. If this
+// returns, that was the whole message.
+pub fn MessageFile.read<E>(self, use: fn(u8, [u8]) fails E | io.Error) {
+  var previous = wire.line_start
+  @file.read_with(chunk => {
     use(previous, chunk)
-    previous = chunk.last() else panic("a chunk is never empty")
-  }
+    previous = chunk.last() else previous
+  })
 
   if previous != '\n' { use(previous, "\n") }
+  @check_unchanged()
 }

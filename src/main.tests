@@ -2,8 +2,8 @@
 import file_details
 import tasks
 import server/scenarios {
-  checkpoint, close, count_writes_containing, kill, main_host, power_loss, read_file, run_command,
-  send_sigterm, start, wait, write_bytes, write_file,
+  checkpoint, close, count_writes_containing, kill, main_host, power_loss, read_file, remove_file,
+  run_command, send_sigterm, start, wait, write_bytes, write_bytes_until, write_file,
 }
 
 const greeting = "+OK mail drop ready\r\n"
@@ -304,5 +304,112 @@ test "a new chapter waits for the next session, where the oldest comes first" wi
     sign_off("ann")
     sign_in("ann")
     expect ask("ann", "LIST") == "+OK 4 messages\r\n1 5\r\n2 6\r\n3 7\r\n4 15\r\n."
+  })
+}
+
+// ## Downloading
+
+test "RETR sends the message, with its leading periods doubled" with scenarios {
+  with_mail(() => {
+    deliver("4.eml", "")
+    deliver("5.eml", "Subject: ch. 5\n\n.\n...and then\r\n.")
+    sign_in("ann")
+    expect ask("ann", "RETR 1") == "+OK 5 octets\r\none\r\n."
+    expect ask("ann", "RETR 2") == "+OK 6 octets\r\n..two\r\n."
+    expect ask("ann", "RETR 3") == "+OK 7 octets\r\nthree\r\n."
+    expect ask("ann", "RETR 4") == "+OK 0 octets\r\n."
+    expect ask("ann", "RETR 5")
+      == "+OK 37 octets\r\nSubject: ch. 5\r\n\r\n..\r\n....and then\r\n..\r\n."
+    for number in [0, 6] { expect ask("ann", "RETR {number}") == "-ERR no such message" }
+  })
+}
+
+// The reply to RETR, worked out a line at a time from the RFC's words.
+fn plain_reply(text: [u8]) -> List<u8> {
+  var lines = text.split('\n').list(), body = List<u8>(), size = 0
+  if lines.last() is some(last) and last.is_empty() { _ = lines.pop() }
+  for line in lines {
+    content = line.strip_suffix("\r") else line
+    body.append(concat([if content.starts_with(".") { "." } else { "" }, content, "\r\n"]))
+    size += content.size + 2
+  }
+
+  concat(["+OK {size} octets\r\n", body, ".\r\n"])
+}
+
+table Awkward | byte: u8 {
+  period      | '.'
+  cr          | '\r'
+  lf          | '\n'
+  letter      | 'a'
+  nul         | 0
+  high        | 0xff
+}
+
+test "any file arrives as a plain model says" (bytes: List<Awkward>) with scenarios {
+  with_server(() => {
+    text = bytes.map(awkward => awkward.byte)
+    deliver("1.eml", text)
+    sign_in("ann")
+    expect write_bytes("ann", "RETR 1\r\n", 5s).bytes() == plain_reply(text)
+  })
+}
+
+test "a long chapter arrives whole, wherever its chunks end" with scenarios {
+  with_server(() => {
+    text = "x".repeat(each(0..3)) + ".\r\n".repeat(100_000)
+    deliver("1.eml", text)
+    sign_in("ann")
+    expect write_bytes("ann", "RETR 1\r\n", 5s).bytes() == plain_reply(text)
+  })
+}
+
+test "a number never stands for a file that was changed after sign-in" with scenarios {
+  with_mail(() => {
+    sign_in("ann")
+    deliver("1.eml", "uno\r\n")
+    remove_file("data/mail/ann/2.eml")
+    for number in [1, 2] {
+      expect ask("ann", "RETR {number}") == "-ERR that message can't be read now, sign in again"
+    }
+
+    expect ask("ann", "RETR 3") == "+OK 7 octets\r\nthree\r\n."
+  })
+}
+
+const long_chapter_lines = 50_000
+
+// Sends the commands and reads nothing, which leaves the server in the middle of a long chapter.
+fn stall_in_long_chapter(commands: Str) -> net.Conn {
+  deliver("long.eml", "A line of the chapter.\n".repeat(long_chapter_lines))
+  socket = net.connect("127.0.0.1", 8090)
+  socket.add("USER ann\r\nPASS {password_of("ann")}\r\n{commands}".bytes)
+  wait(1s)
+  socket
+}
+
+fn read_to_end(socket: net.Conn, edit received: List<u8>) {
+  while socket.next() is some(chunk) { received.append(chunk) }
+}
+
+test "a chapter that's rewritten on its way is never passed off as whole" with scenarios {
+  with_server(() => {
+    socket = stall_in_long_chapter("RETR 1\r\n")
+    deliver("long.eml", "A revised line of text\n".repeat(each(1, long_chapter_lines)))
+    var received = List<u8>()
+    expect read_to_end(socket, edit received) fails _  // The connection is reset.
+    expect received.contains("+OK 1200000 octets\r\nA line of the chapter.\r\n")
+    expect not received.contains("\r\n.\r\n")
+    sign_in("ann")
+  })
+}
+
+test "a client that stops reading loses the lock at the idle limit" with scenarios {
+  with_server(() => {
+    _socket = stall_in_long_chapter("RETR 1\r\n")
+    wait(590s, jumps: 3)
+    expect try_sign_in("b", "ann", password_of("ann")) == locked
+    wait(20s, jumps: 3)
+    expect try_sign_in("b", "ann", password_of("ann")) == signed_in
   })
 }

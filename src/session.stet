@@ -3,7 +3,7 @@ import io
 import net
 import server/listener { Connection }
 import ./accounts { SignInError }
-import ./listing { Row }
+import ./listing { Message, Row }
 import ./mailbox { InUse, Mailbox }
 import ./protocol { Command }
 import ./wire
@@ -16,8 +16,9 @@ pub fn listener_options(idle_limit: Duration) -> listener.Options {
     request_read_timeout: idle_limit,
     write_timeout: idle_limit,
     shutdown_timeout: 4s,
-    evict_when_full: :any_idle,  // until the client signs in
-    files_per_connection: 3,     // the mailbox's folder, its lock and one message
+    evict_when_full: :any_idle,      // until the client signs in
+    files_per_connection: 3,         // the mailbox's folder, its lock and one message
+    memory_per_connection: 1 << 20,  // a chunk of that message, before and after it's encoded
   }
 }
 
@@ -91,6 +92,10 @@ fn answer_until_quit(edit connection: Connection, inbox: Mailbox) {
         some(message) => reply(edit connection, "+OK {number} {message.size}")
         none => reply(edit connection, no_such_message)
       }
+      :retr(number) => match inbox.listing.get(number) {
+        some(message) => send_message(edit connection, inbox, message)
+        none => reply(edit connection, no_such_message)
+      }
       :noop => reply(edit connection, "+OK")
       :quit => return
       :user(_) | :pass(_) => reply(edit connection, "-ERR already signed in")
@@ -102,6 +107,22 @@ fn answer_until_quit(edit connection: Connection, inbox: Mailbox) {
 fn send_rows(edit connection: Connection, rows: [Row]) {
   lines = rows.map(row => "{row.number} {row.size}\r\n").join("")
   connection.send("+OK {rows.size.with_noun("message", "messages")}\r\n{lines}{wire.terminator}")
+}
+
+fn send_message(edit connection: Connection, inbox: Mailbox, message: Message) {
+  file = inbox.open_message(message) catch e {
+    Log.line("can't open a message: {e}")
+    return reply(edit connection, "-ERR that message can't be read now, sign in again")
+  }
+
+  reply(edit connection, "+OK {message.size} octets")
+  file.read((previous, chunk) => connection.send(wire.encode(previous, chunk))) catch io.Error(e) {
+    // After +OK, hanging up is the only way to say that the message isn't whole.
+    Log.line("can't finish sending a message: {e}")
+    fail listener.EndReason.aborted
+  }
+
+  connection.send(wire.terminator)
 }
 
 // RFC 1939 has an idle session closed without a word, and the same goes for a shutdown.
