@@ -6,23 +6,61 @@ pub data Message {
   size: Size,      // as the translator receives it
 }
 
-// The message numbered n is `messages[n - 1]`.
-pub type Listing { pub readonly messages: List<Message> }
+// The message numbered n is `messages[n - 1]`. It keeps its place when it's marked for deletion.
+pub type Listing { pub readonly messages: List<Message>, pub readonly marks: Set<Int> = Set() }
+  // **Numbers hold steady.**
+  claim every method { identical(@messages, old @messages) }
 
-pub fn Listing.new(take messages: List<Message>) -> Listing { Listing { messages } }
+pub fn Listing.new(take messages: List<Message>) -> Listing {
+  claim result.marks.is_empty()
 
+  Listing { messages }
+}
+
+// Returns none if no message has that number, or if it's marked.
 pub fn Listing.get(self, number: Int) -> read Message? {
-  claim result == @messages.get(number - 1)
+  claim (result is not none) == (1 <= number <= @messages.size and not @marks.has(number))
+  claim if result is some(message) { identical(message, @messages[number - 1]) }
 
-  if 1 <= number <= @messages.size { @messages[number - 1] } else { none }
+  if not 1 <= number <= @messages.size or @marks.has(number) { return none }
+  @messages[number - 1]
+}
+
+// Returns false if there's no such message to mark.
+pub fn Listing.mark(edit self, number: Int) -> Bool {
+  claim result == (1 <= number <= @messages.size and not (old @marks).has(number))
+  claim every other: Int {
+    @marks.has(other) == ((old @marks).has(other) or (result and other == number))
+  }
+
+  @get(number) is not none and @marks.add(number)
+}
+
+pub fn Listing.unmark_all(edit self) {
+  claim @marks.is_empty()
+
+  @marks = Set()
+}
+
+pub fn Listing.marked(self) -> List<Message> {
+  var marked = List<Message>()
+  for index, message in @messages {
+    if @marks.has(index + 1) { marked.push(message) }
+  }
+
+  marked
 }
 
 // A line of the reply to LIST.
 pub data Row { number: Int, size: Size }
 
+// There's a row for each message that isn't marked.
 pub fn Listing.rows(self) -> List<Row> {
   var rows = List<Row>()
-  for index, message in @messages { rows.push(Row { number: index + 1, size: message.size }) }
+  for index, message in @messages {
+    number = index + 1
+    if not @marks.has(number) { rows.push(Row { number, size: message.size }) }
+  }
 
   rows
 }

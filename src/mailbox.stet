@@ -51,6 +51,36 @@ fn measure(folder: io.Folder, entry: io.Entry) -> Message {
   Message { file: entry, size }
 }
 
+pub fn Mailbox.mark(edit self, number: Int) -> Bool { @listing.mark(number) }
+
+pub fn Mailbox.unmark_all(edit self) { @listing.unmark_all() }
+
+// Removes the marked messages and frees the lock. Returns false if some may still be there.
+pub fn Mailbox.sign_off(take self) -> Bool {
+  marked = @listing.marked()
+  if marked.is_empty() { return true }
+
+  var is_all_removed = true
+  for message in marked {
+    remove_unless_changed(@folder, message.file) catch e {
+      Log.line("can't remove a message: {e}")
+      is_all_removed = false
+    }
+  }
+
+  @folder.sync() catch e {
+    Log.line("can't save the removal of messages: {e}")
+    return false
+  }
+
+  is_all_removed
+}
+
+// If staff have replaced the file, the marked message is already gone, and the new one is unread.
+fn remove_unless_changed(folder: io.Folder, listed: io.Entry) {
+  if folder.stat(listed.name) == listed.stat { folder.remove(listed.name, durable: false) }
+}
+
 pub fn Mailbox.open_message(self, message: Message) -> MessageFile {
   MessageFile(@folder, message.file)
 }

@@ -413,3 +413,123 @@ test "a client that stops reading loses the lock at the idle limit" with scenari
     expect try_sign_in("b", "ann", password_of("ann")) == signed_in
   })
 }
+
+// ## Deleting
+
+const all_files: List<Text> = ["1.eml", "2.eml", "3.eml"]
+
+fn files_left() -> List<Text> {
+  main_host().run_function(() => io.list_names("data/mail/ann"))
+}
+
+fn mark(number: Int) { expect ask("ann", "DELE {number}") == "+OK marked" }
+
+test "a marked message is hidden, and the others keep their numbers" with scenarios {
+  with_mail(() => {
+    sign_in("ann")
+    mark(2)
+    deliver("0.eml", "a new chapter\n")
+    expect ask("ann", "STAT") == "+OK 2 12"
+    expect ask("ann", "LIST") == "+OK 2 messages\r\n1 5\r\n3 7\r\n."
+    expect ask("ann", "RETR 3") == "+OK 7 octets\r\nthree\r\n."
+    for command in ["LIST 2", "RETR 2", "DELE 2", "DELE 0", "DELE 4"] {
+      expect ask("ann", command) == "-ERR no such message"
+    }
+  })
+}
+
+test "QUIT removes just the marked messages, for good" with scenarios {
+  with_mail(() => {
+    sign_in("ann")
+    mark(1)
+    mark(3)
+    expect files_left() == all_files
+    deliver("0.eml", "a new chapter\n")
+    sign_off("ann")
+    power_loss()
+    expect files_left() == ["0.eml", "2.eml"]
+    expect read_file("data/mail/bo/1.eml") == "for bo\n"
+  })
+}
+
+test "RSET takes back every mark" with scenarios {
+  with_mail(() => {
+    sign_in("ann")
+    mark(1)
+    mark(2)
+    expect ask("ann", "RSET") == "+OK nothing is marked"
+    expect ask("ann", "STAT") == "+OK 3 18"
+    sign_off("ann")
+    expect files_left() == all_files
+  })
+}
+
+test "no other ending removes anything, or passes its marks on" with scenarios {
+  with_mail(() => {
+    sign_in("ann")
+    mark(1)
+    interrupt(each(Ending.all))
+    expect try_sign_in("b", "ann", password_of("ann")) == signed_in
+    sign_off("b")
+    expect files_left() == all_files
+  })
+}
+
+test "someone else's QUIT removes nothing" with scenarios {
+  with_mail(() => {
+    sign_in("ann")
+    mark(1)
+    connect("b")
+    _ = ask("b", "USER ann")
+    sign_off("b")
+    sign_in("bo")
+    sign_off("bo")
+    expect files_left() == all_files
+  })
+}
+
+test "a download that breaks off cancels the commands sent behind it" with scenarios {
+  with_server(() => {
+    _ = stall_in_long_chapter("RETR 1\r\nDELE 1\r\nQUIT\r\n")
+    wait(1s)
+    sign_in("ann")
+    expect files_left() == ["long.eml"]
+  })
+}
+
+test "a revision that arrives under a marked message's name is kept" with scenarios {
+  with_mail(() => {
+    sign_in("ann")
+    mark(1)
+    mark(2)
+    deliver("1.eml", "uno\r\n")
+    remove_file("data/mail/ann/2.eml")
+    sign_off("ann")
+    expect files_left() == ["1.eml", "3.eml"]
+  })
+}
+
+test "QUIT says so if it can't remove a message, and still frees the lock" with scenarios {
+  with_mail(() => {
+    sign_in("ann")
+    mark(1)
+    main_host().run_function(() => file_details.chmod("data/mail/ann", 0o500))
+    expect ask("ann", "QUIT") == "-ERR some deleted messages not removed"
+    sign_in("ann")
+    expect files_left() == all_files
+  })
+}
+
+test "whatever fails, unmarked mail stays whole, and a confirmed sign-off holds" with scenarios {
+  with_mail(() => {
+    replies = simulate(() => {
+      send("ann", "USER ann\r\nPASS {password_of("ann")}\r\nDELE 1\r\nDELE 3\r\nQUIT\r\n")
+    })
+
+    power_loss()
+    start([])
+    expect read_file("data/mail/ann/2.eml") == ".two\n"
+    if replies.ends_with("+OK goodbye\r\n") { expect files_left() == ["2.eml"] }
+    expect try_sign_in("b", "ann", password_of("ann")) == signed_in
+  })
+}

@@ -24,14 +24,20 @@ pub fn listener_options(idle_limit: Duration) -> listener.Options {
 
 pub fn run(edit connection: Connection, data: Path) {
   reply(edit connection, "+OK mail drop ready")
-  inbox = sign_in(edit connection, data) else return
+  var inbox = sign_in(edit connection, data) else return
   connection.evict_when_full = :never
   reply(edit connection, "+OK signed in")
-  answer_until_quit(edit connection, inbox)
+  answer_until_quit(edit connection, edit inbox)
+
+  // If earlier replies are still held back and can't be sent, the translator keeps their mail.
+  connection.flush()
 
   // The lock goes before the reply, so a client that signs straight back in finds it free.
-  _ = take inbox
-  reply(edit connection, "+OK goodbye")
+  if inbox.sign_off() {
+    reply(edit connection, "+OK goodbye")
+  } else {
+    reply(edit connection, "-ERR some deleted messages not removed")
+  }
 }
 
 // RFC 1939's AUTHORIZATION state. Returns none if the connection is to be closed.
@@ -80,7 +86,7 @@ fn open_mailbox(edit connection: Connection, data: Path, name: Str, password: [u
 }
 
 // RFC 1939's TRANSACTION state. It returns only for QUIT, and fails if the session ends otherwise.
-fn answer_until_quit(edit connection: Connection, inbox: Mailbox) {
+fn answer_until_quit(edit connection: Connection, edit inbox: Mailbox) {
   loop {
     match next_command(edit connection) {
       :stat => {
@@ -96,10 +102,17 @@ fn answer_until_quit(edit connection: Connection, inbox: Mailbox) {
         some(message) => send_message(edit connection, inbox, message)
         none => reply(edit connection, no_such_message)
       }
+      :dele(number) => {
+        is_marked = inbox.mark(number)
+        reply(edit connection, if is_marked { "+OK marked" } else { no_such_message })
+      }
+      :rset => {
+        inbox.unmark_all()
+        reply(edit connection, "+OK nothing is marked")
+      }
       :noop => reply(edit connection, "+OK")
       :quit => return
       :user(_) | :pass(_) => reply(edit connection, "-ERR already signed in")
-      else => reply(edit connection, "-ERR not supported yet")
     }
   }
 }
