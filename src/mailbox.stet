@@ -28,7 +28,8 @@ pub fn open(data: Path, owner: Translator) -> Mailbox {
   Mailbox { folder, lock, listing: Listing(messages) }
 }
 
-// Returns none for what isn't a message, or isn't one yet.
+// Returns none for what isn't a message, or isn't one yet. Not every system can tell that a file is
+// still being written, so staff can also copy it in under a hidden name and then rename it.
 fn find_message(folder: io.Folder, entry: io.Entry) -> Message? {
   if entry.stat.kind is not :file or entry.name.starts_with(".") { return none }
   measure(folder, entry) catch e {
@@ -45,6 +46,8 @@ fn find_message(folder: io.Folder, entry: io.Entry) -> Message? {
 }
 
 fn measure(folder: io.Folder, entry: io.Entry) -> Message {
+  if folder.is_open_for_writing(entry.name) == true { fail folder.error(entry.name, :changed) }
+
   var size: Size = 0
   MessageFile(folder, entry)
     .read((previous, chunk) => { size += wire.received_size(previous, chunk) })

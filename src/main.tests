@@ -296,6 +296,21 @@ test "a file that can't be read is logged, and doesn't hold up the rest" with sc
   })
 }
 
+test "a file that's still being copied in isn't offered until it's closed" with scenarios {
+  with_server(() => {
+    copying = main_host().run_function(() => io.open_to_write("data/mail/ann/1.eml"))
+    main_host().run_function(() => copying.add("the first half, "))
+    sign_in("ann")
+    expect ask("ann", "STAT") == "+OK 0 0"
+    sign_off("ann")
+
+    main_host().run_function(() => copying.add("and the second\n"))
+    _ = take copying
+    sign_in("ann")
+    expect ask("ann", "RETR 1") == "+OK 32 octets\r\nthe first half, and the second\r\n."
+  })
+}
+
 test "a new chapter waits for the next session, where the oldest comes first" with scenarios {
   with_mail(() => {
     sign_in("ann")
