@@ -1,5 +1,6 @@
 // A translator's mail on disk. It's the folder mail/NAME in the data folder, with a file for each
 // message.
+import codec
 import io
 import ./accounts { Name, Translator }
 import ./listing { Listing, Message }
@@ -80,8 +81,28 @@ pub fn Mailbox.sign_off(take self) -> Bool {
 }
 
 // If staff have replaced the file, the marked message is already gone, and the new one is unread.
+// So that they can't replace it between the check and the removal, it first gets a name that they
+// don't use. That isn't a hidden one, so a file that a crash leaves there is still a message.
 fn remove_unless_changed(folder: io.Folder, listed: io.Entry) {
-  if folder.stat(listed.name) == listed.stat { folder.remove(listed.name, durable: false) }
+  aside = "set-aside-{codec.hex(Random.bytes(8))}"
+  folder.rename(listed.name, aside, durable: false) catch e {
+    match e.reason {
+      :missing => {}
+      // There's no room for another name, and removing mail is how to make some.
+      :full => _ = remove_if_same(folder, listed.name, listed.stat)
+      else => fail e
+    }
+
+    return
+  }
+
+  if not remove_if_same(folder, aside, listed.stat) { folder.rename_new(aside, listed.name) }
+}
+
+fn remove_if_same(folder: io.Folder, name: Str, listed: io.Stat) -> Bool {
+  if folder.stat(name) != listed { return false }
+  folder.remove(name, durable: false)
+  true
 }
 
 pub fn Mailbox.open_message(self, message: Message) -> MessageFile {

@@ -524,6 +524,24 @@ test "a revision that arrives under a marked message's name is kept" with scenar
   })
 }
 
+test "a revision that arrives during the sign-off is kept" with scenarios {
+  with_mail(() => {
+    sign_in("ann")
+    mark(1)
+    _ = simulate(only: [], () => {
+      tasks.all(
+        () => sign_off("ann"),
+        () => {
+          main_host().run_function(() => io.save("data/mail/ann/1.eml", "revised\n"))
+        },
+      )
+    })
+
+    expect files_left() == all_files
+    expect read_file("data/mail/ann/1.eml") == "revised\n"
+  })
+}
+
 test "QUIT says so if it can't remove a message, and still frees the lock" with scenarios {
   with_mail(() => {
     sign_in("ann")

@@ -1,0 +1,27 @@
+import system { FakeDisk }
+
+fn disk_with_message() -> FakeDisk {
+  var disk = FakeDisk.new()
+  disk.write_file("ann/1.eml", "one\n")
+  disk
+}
+
+with Fs, Disk, FileInfo, FileControl = disk_with_message()
+
+test "a removal is never aimed at a name that staff could be reusing" {
+  folder = io.Folder.open_to_edit("ann")
+  remove_unless_changed(folder, folder.list()[0])
+  expect folder.list_names() == []
+  expect FileControl.remove_in.calls.map(call => call.args.name.starts_with("set-aside-")) == [true]
+}
+
+test "a full disk doesn't stop a removal, or cost a revision" {
+  folder = io.Folder.open_to_edit("ann")
+  listed = folder.list()[0]
+  is_revised = each(false, true)
+  if is_revised { folder.save("1.eml", "revised\n") }
+  Fs.rename.answer_next(:failed(:full))
+  remove_unless_changed(folder, listed)
+  expect Fs.rename returned :failed(:full)
+  expect folder.exists("1.eml") == is_revised
+}
