@@ -1,0 +1,150 @@
+#!/usr/bin/env python3
+"""Collects mail from the built server with Python's own POP3 client.
+
+This covers what a simulation can't: real sockets, locks, password hashes and sizes.
+"""
+import concurrent.futures
+import contextlib
+import os
+import pathlib
+import poplib
+import random
+import subprocess
+import time
+
+PROGRAM = os.environ["PROGRAM"]
+PORT = int(os.environ["PORT"])
+PASSWORD = "quill and ink"
+
+
+@contextlib.contextmanager
+def server(port, *options):
+    command = [PROGRAM, "serve", "--listen", f"127.0.0.1:{port}", *options]
+    with subprocess.Popen(command, stdout=subprocess.PIPE) as process:
+        try:
+            assert process.stdout.readline().startswith(b"listening on")
+            yield process
+        finally:
+            process.terminate()
+        assert process.wait(20) == 0
+
+
+def add_translator(name):
+    subprocess.run([PROGRAM, "set-password", name], input=PASSWORD, text=True, check=True,
+                   stdout=subprocess.DEVNULL)
+    return pathlib.Path("data/mail", name)
+
+
+def sign_in(name, port=PORT, password=PASSWORD):
+    client = poplib.POP3("127.0.0.1", port, timeout=60)
+    client.user(name)
+    client.pass_(password)
+    return client
+
+
+def refusal(*arguments, **options):
+    try:
+        sign_in(*arguments, **options)
+    except poplib.error_proto as error:
+        return error.args[0]
+    raise AssertionError("the sign-in wasn't refused")
+
+
+def sign_in_when_free(name):
+    deadline = time.monotonic() + 30
+    while True:
+        try:
+            return sign_in(name)
+        except poplib.error_proto as error:
+            assert b"locked" in error.args[0] and time.monotonic() < deadline, error
+            time.sleep(0.1)
+
+
+def a_chapter_arrives_whole_and_goes_on_quit():
+    folder = add_translator("ann")
+    lines = [b"Subject: Chapter 1", b"", b".", b"..", b"...und dann", "Grüße".encode(), b"."]
+    (folder / "1.eml").write_bytes(b"\n".join(lines))
+    assert refusal("ann", password="a wrong guess") == b"-ERR wrong name or password"
+    client = sign_in("ann")
+    _, received, size = client.retr(1)
+    assert received == lines and client.stat() == (1, size)
+    client.dele(1)
+    client.close()
+
+    client = sign_in_when_free("ann")
+    client.dele(1)
+    client.quit()
+    assert os.listdir(folder) == []
+    assert os.stat("data/accounts/ann").st_mode & 0o077 == 0 and folder.stat().st_mode & 0o007 == 0
+
+
+def a_second_server_shares_the_lock_and_an_idle_session_loses_it():
+    folder = add_translator("bo")
+    (folder / "1.eml").write_text("A question\n")
+    with server(PORT + 1, "--idle-limit", "2s"):
+        client = sign_in("bo")
+        assert b"locked" in refusal("bo", PORT + 1)
+        client.quit()
+
+        idle = sign_in("bo", PORT + 1)
+        idle.dele(1)
+        assert idle.file.read() == b""
+        sign_in("bo").quit()
+    assert os.listdir(folder) == ["1.eml"]
+
+
+def a_file_is_offered_once_it_is_closed():
+    with open(add_translator("cy") / "1.eml", "wb", buffering=0) as file:
+        file.write(b"the first half\n")
+        client = sign_in("cy")
+        assert client.stat() == (0, 0)
+        client.quit()
+    assert sign_in("cy").stat() == (1, 16)
+
+
+def a_huge_chapter_arrives_whole():
+    choices = random.Random(1).choices
+    lines = [bytes(choices(b"..ab \xff", k=size)) for size in range(2000)] * 100  # 200 MB
+    (add_translator("di") / "book.eml").write_bytes(b"\n".join(lines) + b"\n")
+    client = sign_in("di")
+    _, received, size = client.retr(1)
+    assert received == lines and client.stat() == (1, size)
+
+
+def a_crowded_mailbox_is_emptied():
+    folder, count = add_translator("ed"), 20_000
+    for number in range(1, count + 1):
+        (folder / f"{number:05}.eml").write_text(f"{number:05}\n")
+    client = sign_in("ed")
+    assert client.list()[1] == [b"%d 7" % number for number in range(1, count + 1)]
+    for number in range(1, count + 1):
+        assert client.retr(number)[1] == [b"%05d" % number]
+        client.dele(number)
+    client.quit()
+    assert os.listdir(folder) == []
+
+
+def many_translators_collect_at_once():
+    def collect(name):
+        (add_translator(name) / "1.eml").write_text(f"for {name}\n" * 10_000)
+        client = sign_in(name)
+        assert client.retr(1)[1] == [f"for {name}".encode()] * 10_000
+        return client
+
+    with concurrent.futures.ThreadPoolExecutor(8) as pool:
+        clients = list(pool.map(collect, [f"translator{n}" for n in range(100)]))
+        list(pool.map(poplib.POP3.quit, clients))
+
+
+with server(PORT):
+    for check in [
+        a_chapter_arrives_whole_and_goes_on_quit,
+        a_second_server_shares_the_lock_and_an_idle_session_loses_it,
+        a_file_is_offered_once_it_is_closed,
+        a_huge_chapter_arrives_whole,
+        a_crowded_mailbox_is_emptied,
+        many_translators_collect_at_once,
+    ]:
+        start = time.monotonic()
+        check()
+        print(f"{check.__name__}: {time.monotonic() - start:.1f} s")
