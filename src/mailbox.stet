@@ -2,6 +2,7 @@
 // message.
 import codec
 import io
+import tasks
 import ./accounts { Name, Translator }
 import ./listing { Listing, Message }
 import ./wire
@@ -66,6 +67,8 @@ pub fn Mailbox.sign_off(take self) -> Bool {
 
   var is_all_removed = true
   for message in marked {
+    // This lets other sessions run, and stops if a shutdown can't wait any longer.
+    if not tasks.yield_now() { return false }
     remove_unless_changed(@folder, message.file) catch e {
       Log.line("can't remove a message: {e}")
       is_all_removed = false
