@@ -32,6 +32,11 @@ pub type SignInError = wrong | try_later
 
 // An unknown name gets the same answer as a wrong password. The library slows down guessing.
 pub fn sign_in(data: Path, socket: net.Conn, given_name: Str, password: [u8]) -> Translator {
+  // **Passwords.** The translator is the one whose password the library has just accepted.
+  claim if succeeds {
+    last account.authenticate_conn returned :known(caller) and caller.caller_id == result.name
+  }
+
   attempt = credentials.wrap_password(given_name, password)
   match account.authenticate_conn(socket, attempt, name => find_account(data, name)) {
     :known(caller) => {

@@ -43,6 +43,14 @@ pub fn Listing.unmark_all(edit self) {
 }
 
 pub fn Listing.marked(self) -> List<Message> {
+  claim every message in result {
+    any index in 0..@messages.size { @marks.has(index + 1) and @messages[index] == message }
+  }
+
+  claim every index, message in @messages {
+    if @marks.has(index + 1) { result.has(message) }
+  }
+
   var marked = List<Message>()
   for index, message in @messages {
     if @marks.has(index + 1) { marked.push(message) }
@@ -56,6 +64,16 @@ pub data Row { number: Int, size: Size }
 
 // There's a row for each message that isn't marked.
 pub fn Listing.rows(self) -> List<Row> {
+  claim every row in result {
+    1 <= row.number <= @messages.size
+      and not @marks.has(row.number)
+      and row.size == @messages[row.number - 1].size
+  }
+
+  claim every index in 0..@messages.size {
+    @marks.has(index + 1) or any row in result { row.number == index + 1 }
+  }
+
   var rows = List<Row>()
   for index, message in @messages {
     number = index + 1

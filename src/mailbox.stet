@@ -23,6 +23,11 @@ pub data InUse {}
 
 // Locks the mailbox, and lists the messages that are in it now, oldest first.
 pub fn open(data: Path, owner: Translator) -> Mailbox {
+  claim never uses files except [files.read, io.Folder.open_to_edit, io.Folder.lock]
+  claim if succeeds {
+    io.Folder.lock returned _ and result.listing.marks.is_empty()
+  }
+
   folder = io.Folder.open_to_edit("{data}/mail/{owner.name}")
   lock = folder.lock(0s) catch io.Error { reason: :busy, .. } { fail InUse {} }
   var messages = folder.list().filter_map(entry => find_message(folder, entry))
@@ -62,6 +67,15 @@ pub fn Mailbox.unmark_all(edit self) { @listing.unmark_all() }
 
 // Removes the marked messages and frees the lock. Returns false if some may still be there.
 pub fn Mailbox.sign_off(take self) -> Bool {
+  // **Only what's marked.**
+  claim before remove_unless_changed(_, file) {
+    any index in 0..@listing.messages.size {
+      @listing.marks.has(index + 1) and @listing.messages[index].file == file
+    }
+  }
+
+  claim never uses files except [remove_unless_changed, io.Folder.sync]
+
   marked = @listing.marked()
   if marked.is_empty() { return true }
 

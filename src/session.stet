@@ -23,6 +23,13 @@ pub fn listener_options(idle_limit: Duration) -> listener.Options {
 }
 
 pub fn run(edit connection: Connection, data: Path) {
+  // **Only on QUIT.** Mail is only removed when the last line that was read says QUIT.
+  claim before Mailbox.sign_off(_) {
+    last Connection.read_line(_, _) returned line and protocol.parse(line) is some(:quit)
+  }
+
+  claim never uses files except [files.read, mailbox.open, Mailbox.sign_off]
+
   reply(edit connection, "+OK mail drop ready")
   var inbox = sign_in(edit connection, data) else return
   connection.evict_when_full = :never
@@ -87,6 +94,9 @@ fn open_mailbox(edit connection: Connection, data: Path, name: Str, password: [u
 
 // RFC 1939's TRANSACTION state. It returns only for QUIT, and fails if the session ends otherwise.
 fn answer_until_quit(edit connection: Connection, edit inbox: Mailbox) {
+  // **Numbers hold steady.**
+  claim identical(inbox.listing.messages, old inbox.listing.messages)
+
   loop {
     match next_command(edit connection) {
       :stat => {
