@@ -12,9 +12,7 @@ pub fn encode(previous: u8, text: [u8]) -> List<u8> {
   claim result == encoded(previous, text)
 
   var out = List<u8>(), last = previous
-  for at, byte in text {
-    invariant out + encoded(last, text[at..]) == encoded(previous, text)
-
+  for byte in text {
     if byte == '.' and last == '\n' { out.push('.') }
     if byte == '\n' and last != '\r' { out.push('\r') }
     out.push(byte)
@@ -29,10 +27,7 @@ pub fn received_size(previous: u8, text: [u8]) -> Size {
   claim result == with_crlf(previous, text).size
 
   var size = 0, last = previous
-  for at, byte in text {
-    invariant size + with_crlf(last, text[at..]).size == with_crlf(previous, text).size
-    invariant 0 <= size <= 2 * at
-
+  for byte in text {
     size += if byte == '\n' and last != '\r' { 2 } else { 1 }
     last = byte
   }
