@@ -13,3 +13,23 @@
    If it can't, my mail program is never told that it did.
 5. Nobody gets into my mailbox without my password.
 6. My mailbox has one session at a time, and is free again however that session ends.
+
+## Other rules
+- Messages are numbered oldest first by modification time, then by file name. One that arrives
+  during a session appears in the next.
+- A message whose last line has no line ending is given one, which counts toward its size.
+- Folders and symbolic links in a mailbox are ignored. A file that the server may not read is left
+  out and logged.
+- RETR of a file that has changed or gone since sign-in gets -ERR. If it changes during the download,
+  the connection is reset.
+- A QUIT that crashes or fails partway may leave some messages that were marked, or their revisions.
+  They're still offered, though their files may be named set-aside-… from then on.
+- A name has 1 to 40 ASCII letters, digits or any of `. _ - @`, and can't begin with a period. Its
+  case is ignored, and its folder's name is in lower case.
+- A password has at least 8 characters and at most 240 bytes, and can't be one of the most common.
+- A refused PASS closes the connection, unless it lacked a USER just before it. An unknown name and a
+  wrong password get the same reply. After five wrong guesses, sign-ins are told to try again later.
+- An unknown command, or a line of over 512 bytes, gets -ERR and leaves the connection open.
+- A full server drops silent clients who haven't signed in, to make room for new ones.
+- A new mailbox is closed to users outside the server's group. Staff in that group can deliver to it
+  if `set-password` ran with a umask such as 007.
