@@ -38,11 +38,13 @@ pub fn open(data: Path, owner: Translator) -> Mailbox {
 // Returns none for what isn't a message, or isn't one yet. Not every system can tell that a file is
 // still being written, so staff can also copy it in under a hidden name and then rename it.
 fn find_message(folder: io.Folder, entry: io.Entry) -> Message? {
+  claim before measure(_, found) { found.stat.kind is :file and not found.name.starts_with(".") }
+
   if entry.stat.kind is not :file or entry.name.starts_with(".") { return none }
   measure(folder, entry) catch e {
     match e.reason {
       // Staff are at work on it just now.
-      :missing | :changed => {}
+      :missing | :changed | :link | :is_folder | :not_file => {}
       // One file with the wrong permissions shouldn't hold up all the others.
       :denied => Log.line("leaving out a message that can't be read: {e}")
       else => fail e

@@ -1,3 +1,4 @@
+import file_details
 import system { FakeDisk }
 
 fn disk_with_message() -> FakeDisk {
@@ -24,4 +25,19 @@ test "a full disk doesn't stop a removal, or cost a revision" {
   remove_unless_changed(folder, listed)
   expect Fs.rename returned :failed(:full)
   expect folder.exists("1.eml") == is_revised
+}
+
+type Intruder = link | folder | pipe
+
+test "a file that becomes something else during sign-in is left out" {
+  folder = io.Folder.open_to_edit("ann")
+  entry = folder.list()[0]
+  folder.remove("1.eml")
+  match each(Intruder.all) {
+    :link => file_details.make_symlink_below(folder, "1.eml", "2.eml")
+    :folder => folder.make_folders("1.eml")
+    :pipe => file_details.make_pipe("ann/1.eml", 0o600)
+  }
+
+  expect find_message(folder, entry) is none
 }

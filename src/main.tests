@@ -286,6 +286,46 @@ test "hidden files and folders aren't messages" with scenarios {
   })
 }
 
+// Puts a symbolic link in ann's mailbox.
+fn link(name: Str, target: Str) {
+  main_host().run_function(() => {
+    file_details.make_symlink_below(io.Folder.open_to_edit("data"), "mail/ann/{name}", target)
+  })
+}
+
+test "links and pipes aren't messages, and don't hold up the rest" with scenarios {
+  with_mail(() => {
+    link("to-bo", "../bo/1.eml")
+    link("to-folder", "../bo")
+    link("to-hash", "../../accounts/bo")
+    link("to-itself", "to-itself")
+    link("to-message", "2.eml")
+    link("to-nothing", "gone.eml")
+    main_host().run_function(() => file_details.make_pipe("data/mail/ann/pipe", 0o600))
+    before = files_left()
+    sign_in("ann")
+    expect ask("ann", "LIST") == "+OK 3 messages\r\n1 5\r\n2 6\r\n3 7\r\n."
+    for number in 1..=3 { mark(number) }
+
+    sign_off("ann")
+    expect files_left() == before[3..]
+    expect read_file("data/mail/bo/1.eml") == "for bo\n"
+  })
+}
+
+test "a link that takes a listed message's place is neither followed nor removed" with scenarios {
+  with_mail(() => {
+    sign_in("ann")
+    remove_file("data/mail/ann/1.eml")
+    link("1.eml", "../bo/1.eml")
+    expect ask("ann", "RETR 1") == "-ERR that message can't be read now, sign in again"
+    mark(1)
+    sign_off("ann")
+    expect files_left() == all_files
+    expect read_file("data/mail/bo/1.eml") == "for bo\n"
+  })
+}
+
 test "a file that can't be read is logged, and doesn't hold up the rest" with scenarios {
   with_mail(() => {
     main_host().run_function(() => file_details.chmod("data/mail/ann/2.eml", 0))
