@@ -34,18 +34,18 @@ fn main() {
   options = cli.read<Options>("maildrop")
   data: Path = options.data?.path() else "data"
   match options.action {
-    :serve(serving) => serve(data, serving.listen, serving.idle_limit)
+    :serve(serving) => serve(data, serving.listen, session.listener_options(serving.idle_limit))
     :set_password(name) => set_password(data, name)
   }
 }
 
-fn serve(data: Path, address: net.Address, idle_limit: Duration) {
+fn serve(data: Path, address: net.Address, options: listener.Options) {
   account.reserve_hash_memory()
   with account.LoginCache = account.MemoryLoginCache.new() {
     has_listened = listener.serve(
       address.host,
       address.port,
-      session.listener_options(idle_limit),
+      options,
       port => Console.line("listening on {address.line_with_port(port)}"),
       connection => session.run(edit connection, data),
       session.send_goodbye,

@@ -246,6 +246,59 @@ test "of those who sign in at once, exactly one gets the mailbox" with scenarios
   })
 }
 
+// ## A full server
+
+const busy = "-ERR the server is busy, try again later\r\n"
+
+// The real server, but with room for two clients where it would have thousands.
+fn serve_two_clients() -> u8 {
+  options = cli.read<Options>("maildrop") catch _ { return 2 }
+  :serve(serving) = options.action else return 2
+  usual = session.listener_options(serving.idle_limit)
+  serve("data", serving.listen, listener.Options { ..usual, max_connections: 2 })
+  0
+}
+
+fn with_room_for_two(scene: fn()) {
+  scenarios.run(serve_two_clients, settings: ["serve", "--listen", "127.0.0.1:8090"], () => {
+    for name in ["ann", "bo"] {
+      write_file("data/accounts/{name}", accounts.hash_password(password_of(name)))
+      write_file("data/mail/{name}/1.eml", "for {name}\n")
+    }
+
+    scene()
+  })
+}
+
+test "a full server turns a newcomer away, and never drops a translator for them" with scenarios {
+  with_room_for_two(() => {
+    sign_in("ann")
+    mark(1)
+    sign_in("bo")
+    wait(each(0s, 30s, 9m))
+    reply = write_bytes_until("newcomer", "", 30s, so_far => so_far.is_closed())
+    expect reply.bytes() == busy
+    expect reply.is_closed()
+    expect ask("ann", "STAT") == "+OK 0 0"
+    expect ask("bo", "STAT") == "+OK 1 8"
+
+    sign_off("ann")
+    connect("later")
+  })
+}
+
+test "a full server drops a silent client who hasn't signed in, to make room" with scenarios {
+  with_room_for_two(() => {
+    sign_in("ann")
+    connect("silent")
+    if each(false, true) { expect ask("silent", "USER bo") == "+OK now send PASS" }
+    wait(30s)
+    sign_in("bo")
+    expect write_bytes("silent", "", 1s).is_closed()
+    expect ask("ann", "STAT") == "+OK 1 9"
+  })
+}
+
 // ## Listing
 
 fn deliver(file_name: Str, text: [u8]) { write_file("data/mail/ann/{file_name}", text) }

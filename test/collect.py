@@ -18,8 +18,10 @@ PASSWORD = "quill and ink"
 
 
 @contextlib.contextmanager
-def server(port, *options):
+def server(port, *options, max_open_files=None):
     command = [PROGRAM, "serve", "--listen", f"127.0.0.1:{port}", *options]
+    if max_open_files:
+        command = ["sh", "-c", f'ulimit -n {max_open_files} && exec "$@"', "sh", *command]
     with subprocess.Popen(command, stdout=subprocess.PIPE) as process:
         try:
             assert process.stdout.readline().startswith(b"listening on")
@@ -136,6 +138,29 @@ def many_translators_collect_at_once():
         list(pool.map(poplib.POP3.quit, clients))
 
 
+def a_full_server_can_still_serve_everyone_that_it_let_in():
+    """Few open files make for few places, and a download is when a session holds the most."""
+    chapter = pathlib.Path("chapter.eml")
+    chapter.write_bytes(b"A line of the chapter.\r\n" * 1_000_000)  # more than a socket buffers
+    with server(PORT + 2, max_open_files=128):
+        clients = []
+        for number in range(128):
+            os.link(chapter, add_translator(f"crowd{number}") / "1.eml")
+            try:
+                client = sign_in(f"crowd{number}", PORT + 2)
+            except poplib.error_proto as error:
+                assert error.args[0] == b"-ERR the server is busy, try again later", error
+                break
+            client.sock.sendall(b"RETR 1\r\n")
+            assert client.file.readline() == b"+OK 24000000 octets\r\n"
+            clients.append(client)
+        assert 10 <= len(clients) < 128, len(clients)
+        expected = chapter.read_bytes() + b".\r\n"
+        for client in clients:
+            assert client.file.read(len(expected)) == expected
+            client.quit()
+
+
 with server(PORT):
     for check in [
         a_chapter_arrives_whole_and_goes_on_quit,
@@ -144,6 +169,7 @@ with server(PORT):
         a_huge_chapter_arrives_whole,
         a_crowded_mailbox_is_emptied,
         many_translators_collect_at_once,
+        a_full_server_can_still_serve_everyone_that_it_let_in,
     ]:
         start = time.monotonic()
         check()
