@@ -659,3 +659,90 @@ test "whatever fails, unmarked mail stays whole, and a confirmed sign-off holds"
     expect try_sign_in("b", "ann", password_of("ann")) == signed_in
   })
 }
+
+// ## Whole sessions, against a plain model
+
+type Number = Int where 0 <= it <= 5
+type Step = dele(Number) | retr(Number) | rset | arrival | quit | hang_up
+type Steps = List<Step> where it.size <= 12
+
+// The mailbox as the spec describes it. The files' names are in the order that they arrived.
+data Model { on_disk: List<Text>, numbered: List<Text>, marked: List<Text> = [] }
+
+fn Model.find(self, number: Int) -> Text? {
+  name = try @numbered.get(number - 1)
+  if @marked.has(name) { none } else { name }
+}
+
+// Every message has its own text and size.
+fn text_of(name: Str) -> Text { "{name}\r\n".repeat(name.size) }
+
+fn Model.expect_listing(self) {
+  var lines = "", count = 0, total = 0
+  for index, name in @numbered {
+    if @marked.has(name) { continue }
+    lines.add("{index + 1} {text_of(name).size}\r\n")
+    count += 1
+    total += text_of(name).size
+  }
+
+  expect ask("ann", "STAT") == "+OK {count} {total}"
+  expect ask("ann", "LIST").cut('\n').1 == "{lines}."
+}
+
+fn Model.arrive(edit self) {
+  name = "m".repeat((@on_disk.last()?.size else 0) + 1)
+  deliver(name, text_of(name))
+  @on_disk.push(name)
+}
+
+fn Model.take_step(edit self, step: Step) {
+  match step {
+    :dele(number) => if @find(number) is some(name) {
+      mark(number)
+      @marked.push(name)
+    } else {
+      expect ask("ann", "DELE {number}") == "-ERR no such message"
+    }
+    :retr(number) => {
+      expect ask("ann", "RETR {number}") == match @find(number) {
+        some(name) => "+OK {text_of(name).size} octets\r\n{text_of(name)}."
+        none => "-ERR no such message"
+      }
+    }
+    :rset => {
+      expect ask("ann", "RSET") == "+OK nothing is marked"
+      @marked = []
+    }
+    :arrival => @arrive()
+    :quit => {
+      sign_off("ann")
+      @on_disk = @on_disk.filter(name => not @marked.has(name))
+      @sign_in()
+    }
+    :hang_up => {
+      close("ann")
+      @sign_in()
+    }
+  }
+}
+
+fn Model.sign_in(edit self) {
+  sign_in("ann")
+  (@numbered, @marked) = (@on_disk, [])
+}
+
+test "any run of commands, arrivals and sessions goes as a plain model says" (steps: Steps)
+    with scenarios {
+  with_server(() => {
+    var model = Model { on_disk: [], numbered: [] }
+    for _ in 0..3 { model.arrive() }
+
+    model.sign_in()
+    for step in steps + [Step.quit] {
+      model.take_step(step)
+      model.expect_listing()
+      expect files_left() == model.on_disk
+    }
+  })
+}
