@@ -3,6 +3,7 @@
 ## Open questions
 - Should staff be able to take back or revise a message by replacing its file? The spec only speaks
   of placing files. For now a replaced file counts as a new message, so it's never deleted unread.
+  One with the same text, size, modification time and inode counts as the same message.
 
 ## What must always hold
 1. My mail is only removed when I have marked it and then signed off with QUIT. A dropped
@@ -20,8 +21,9 @@
 - A message whose last line has no line ending is given one, which counts toward its size.
 - Folders and symbolic links in a mailbox are ignored. A file that the server may not read is left
   out and logged.
-- RETR of a file that has changed or gone since sign-in gets -ERR. If it changes during the download,
-  the connection is reset.
+- RETR of a file that has changed or gone since sign-in gets -ERR. If the change only shows during the
+  download, the connection is reset.
+- QUIT reads each marked file again before removing it. One that it can't read is kept, with -ERR.
 - A QUIT that crashes or fails partway may leave some messages that were marked, or their revisions.
   They're still offered, though their files may be named set-aside-… from then on.
 - A name has 1 to 40 ASCII letters, digits or any of `. _ - @`, and can't begin with a period. Its

@@ -45,4 +45,4 @@ Then collect it with a mail program, or from another terminal:
 - The built server with Python's POP3 client: a 200 MB chapter, 20,000 messages and 100 sessions.
 
 Each download and removal checks that the file is still the one that was listed, by its identity,
-size and modification time. A rewrite in place that keeps both the size and the time isn't noticed.
+size, modification time and a 64-bit checksum of its text.

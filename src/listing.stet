@@ -1,9 +1,13 @@
 // The messages of one session, and their numbers. Nothing here touches the disk.
 import io
+import system
 
 pub data Message {
   file: io.Entry,  // as it was at sign-in
   size: Size,      // as the translator receives it
+  checksum: u64,   // of the file's bytes
+  // When the file last changed in any way. Unlike its modification time, no copy can keep this.
+  changed: system.FileTime,
 }
 
 // The message numbered n is `messages[n - 1]`. It keeps its place when it's marked for deletion.

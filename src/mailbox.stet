@@ -1,8 +1,10 @@
 // A translator's mail on disk. It's the folder mail/NAME in the data folder, with a file for each
 // message.
 import codec
+import file_details
 import io
 import tasks
+import xxh
 import ./accounts { Name, Translator }
 import ./listing { Listing, Message }
 import ./wire
@@ -42,25 +44,31 @@ fn find_message(folder: io.Folder, entry: io.Entry) -> Message? {
 
   if entry.stat.kind is not :file or entry.name.starts_with(".") { return none }
   measure(folder, entry) catch e {
-    match e.reason {
-      // Staff are at work on it just now.
-      :missing | :changed | :link | :is_folder | :not_file => {}
-      // One file with the wrong permissions shouldn't hold up all the others.
-      :denied => Log.line("leaving out a message that can't be read: {e}")
-      else => fail e
-    }
+    if is_changed_by_staff(e) { return none }
+    if e.reason is not :denied { fail e }
 
+    // One file with the wrong permissions shouldn't hold up all the others.
+    Log.line("leaving out a message that can't be read: {e}")
     return none
   }
+}
+
+// Whether a file couldn't be read because its name no longer stands for what was listed.
+fn is_changed_by_staff(failure: io.Error) -> Bool {
+  failure.reason is :missing | :changed | :link | :is_folder | :not_file
 }
 
 fn measure(folder: io.Folder, entry: io.Entry) -> Message {
   if folder.is_open_for_writing(entry.name) == true { fail folder.error(entry.name, :changed) }
 
   var size: Size = 0
-  MessageFile(folder, entry)
-    .read((previous, chunk) => { size += wire.received_size(previous, chunk) })
-  Message { file: entry, size }
+  file = open_listed(folder, entry.name, entry.stat)
+  changed = file_details.metadata_of(file).changed
+  checksum = read_chunks(file, entry.stat, (previous, chunk) => {
+    size += wire.received_size(previous, chunk)
+  })
+
+  Message { file: entry, size, checksum, changed }
 }
 
 pub fn Mailbox.mark(edit self, number: Int) -> Bool { @listing.mark(number) }
@@ -70,9 +78,9 @@ pub fn Mailbox.unmark_all(edit self) { @listing.unmark_all() }
 // Removes the marked messages and frees the lock. Returns false if some may still be there.
 pub fn Mailbox.sign_off(take self) -> Bool {
   // **Only what's marked.**
-  claim before remove_unless_changed(_, file) {
+  claim before remove_unless_changed(_, message) {
     any index in 0..@listing.messages.size {
-      @listing.marks.has(index + 1) and @listing.messages[index].file == file
+      @listing.marks.has(index + 1) and @listing.messages[index] == message
     }
   }
 
@@ -85,7 +93,7 @@ pub fn Mailbox.sign_off(take self) -> Bool {
   for message in marked {
     // This lets other sessions run, and stops if a shutdown can't wait any longer.
     if not tasks.yield_now() { return false }
-    remove_unless_changed(@folder, message.file) catch e {
+    remove_unless_changed(@folder, message) catch e {
       Log.line("can't remove a message: {e}")
       is_all_removed = false
     }
@@ -102,55 +110,95 @@ pub fn Mailbox.sign_off(take self) -> Bool {
 // If staff have replaced the file, the marked message is already gone, and the new one is unread.
 // So that they can't replace it between the check and the removal, it first gets a name that they
 // don't use. That isn't a hidden one, so a file that a crash leaves there is still a message.
-fn remove_unless_changed(folder: io.Folder, listed: io.Entry) {
+fn remove_unless_changed(folder: io.Folder, message: Message) {
+  name = message.file.name
   aside = "set-aside-{codec.hex(Random.bytes(8))}"
-  folder.rename(listed.name, aside, durable: false) catch e {
+  folder.rename(name, aside, durable: false) catch e {
     match e.reason {
       :missing => {}
       // There's no room for another name, and removing mail is how to make some.
-      :full => _ = remove_if_same(folder, listed.name, listed.stat)
+      :full => _ = remove_if_same(folder, name, message)
       else => fail e
     }
 
     return
   }
 
-  if not remove_if_same(folder, aside, listed.stat) { folder.rename_new(aside, listed.name) }
+  is_removed = remove_if_same(folder, aside, message) catch e {
+    folder.rename_new(aside, name)
+    fail e
+  }
+
+  if not is_removed { folder.rename_new(aside, name) }
 }
 
-fn remove_if_same(folder: io.Folder, name: Str, listed: io.Stat) -> Bool {
-  if folder.stat(name) != listed { return false }
+fn remove_if_same(folder: io.Folder, name: Str, message: Message) -> Bool {
+  // While it's open, no other file can be given its inode.
+  _checked = open_checked(folder, name, message) catch e {
+    if is_changed_by_staff(e) { return false }
+    fail e
+  }
+
+  if folder.stat(name) != message.file.stat { return false }
   folder.remove(name, durable: false)
   true
 }
 
-pub fn Mailbox.open_message(self, message: Message) -> MessageFile {
-  MessageFile(@folder, message.file)
-}
-
-// An open file that was still as it had been listed. Staff may replace or rewrite one at any time,
-// and what it holds then isn't the message that has its number. That fails with `:changed`.
-pub type MessageFile { file: io.File, listed: io.Stat }
-
-fn MessageFile.new(folder: io.Folder, entry: io.Entry) -> MessageFile {
-  opened = MessageFile { file: folder.open(entry.name), listed: entry.stat }
-  opened.check_unchanged()
+fn open_checked(folder: io.Folder, name: Str, message: Message) -> MessageFile {
+  opened = MessageFile(folder, name, message)
+  opened.check_text()
   opened
 }
 
-fn MessageFile.check_unchanged(self) {
-  if @file.stat() != @listed { fail @file.error(:changed) }
+pub fn Mailbox.open_message(self, message: Message) -> MessageFile {
+  opened = MessageFile(@folder, message.file.name, message)
+
+  // The download checks the text too, but only once it's too late to refuse with -ERR.
+  if file_details.metadata_of(opened.file).changed != message.changed { opened.check_text() }
+  opened
 }
 
-// Calls `use` with each chunk and the byte before it, and ends an unfinished last line. If this
-// returns, that was the whole message.
+// A listed message's open file. Staff may replace or rewrite one at any time, and what it holds
+// then isn't the message that has its number. That fails with `:changed`.
+//
+// Its `Stat` doesn't always show that, since a copy can keep the size and the time, and a new file
+// is often given the inode of one that was just removed. So each read compares the checksum too.
+pub type MessageFile { file: io.File, message: Message }
+
+fn MessageFile.new(folder: io.Folder, name: Str, message: Message) -> MessageFile {
+  MessageFile { file: open_listed(folder, name, message.file.stat), message }
+}
+
+fn MessageFile.check_text(self) {
+  @read<io.Error>((_, _) => {})
+}
+
+// Calls `use` as `read_chunks` does. If this returns, that was the listed message, and all of it.
 pub fn MessageFile.read<E>(self, use: fn(u8, [u8]) fails E | io.Error) {
-  var previous = wire.line_start
-  @file.read_with(chunk => {
+  if read_chunks(@file, @message.file.stat, use) != @message.checksum { fail @file.error(:changed) }
+}
+
+fn open_listed(folder: io.Folder, name: Str, listed: io.Stat) -> io.File {
+  file = folder.open(name)
+  check_stat(file, listed)
+  file
+}
+
+fn check_stat(file: io.File, listed: io.Stat) {
+  if file.stat() != listed { fail file.error(:changed) }
+}
+
+// Calls `use` with each chunk and the byte before it, and ends an unfinished last line. Returns the
+// file's checksum.
+fn read_chunks<E>(file: io.File, listed: io.Stat, use: fn(u8, [u8]) fails E | io.Error) -> u64 {
+  var previous = wire.line_start, checksum = xxh.Xxh64.new()
+  file.read_with(chunk => {
+    checksum.add(chunk)
     use(previous, chunk)
     previous = chunk.last() else previous
   })
 
   if previous != '\n' { use(previous, "\n") }
-  @check_unchanged()
+  check_stat(file, listed)
+  checksum.digest()
 }

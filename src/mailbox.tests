@@ -11,14 +11,14 @@ with Fs, Disk, FileInfo, FileControl = disk_with_message()
 
 test "a removal is never aimed at a name that staff could be reusing" {
   folder = io.Folder.open_to_edit("ann")
-  remove_unless_changed(folder, folder.list()[0])
+  remove_unless_changed(folder, measure(folder, folder.list()[0]))
   expect folder.list_names() == []
   expect FileControl.remove_in.calls.map(call => call.args.name.starts_with("set-aside-")) == [true]
 }
 
 test "a full disk doesn't stop a removal, or cost a revision" {
   folder = io.Folder.open_to_edit("ann")
-  listed = folder.list()[0]
+  listed = measure(folder, folder.list()[0])
   is_revised = each(false, true)
   if is_revised { folder.save("1.eml", "revised\n") }
   Fs.rename.answer_next(:failed(:full))

@@ -472,6 +472,40 @@ test "a long chapter arrives whole, wherever its chunks end" with scenarios {
   })
 }
 
+// Gives a file other text of the same size, and leaves its inode and modification time as they
+// were. A real disk does that to a replaced file too, if it reuses the inode.
+fn revise_unseen(file_name: Str, text: Str) {
+  path: Path = "data/mail/ann/{file_name}"
+  main_host().run_function(() => {
+    before = io.stat(path) else panic("the file is there")
+    io.open_to_write(path).write_at(0, text)
+    file_details.set_times(path, before.modified, before.modified)
+    expect io.stat(path) == before
+  })
+}
+
+test "a revision that only its text gives away isn't sent under the old number" with scenarios {
+  with_mail(() => {
+    sign_in("ann")
+    revise_unseen("1.eml", "uno\r\n")
+    expect ask("ann", "RETR 1") == "-ERR that message can't be read now, sign in again"
+    sign_off("ann")
+    sign_in("ann")
+    expect ask("ann", "RETR 1") == "+OK 5 octets\r\nuno\r\n."
+  })
+}
+
+test "a file whose permissions alone have changed is still the same message" with scenarios {
+  with_mail(() => {
+    sign_in("ann")
+    main_host().run_function(() => file_details.chmod("data/mail/ann/1.eml", 0o400))
+    expect ask("ann", "RETR 1") == "+OK 5 octets\r\none\r\n."
+    mark(1)
+    sign_off("ann")
+    expect files_left() == ["2.eml", "3.eml"]
+  })
+}
+
 test "a number never stands for a file that was changed after sign-in" with scenarios {
   with_mail(() => {
     sign_in("ann")
@@ -500,10 +534,19 @@ fn read_to_end(socket: net.Conn, edit received: List<u8>) {
   while socket.next() is some(chunk) { received.append(chunk) }
 }
 
+type Rewrite = shorter | same_size | longer | unseen
+
 test "a chapter that's rewritten on its way is never passed off as whole" with scenarios {
   with_server(() => {
     socket = stall_in_long_chapter("RETR 1\r\n")
-    deliver("long.eml", "A revised line of text\n".repeat(each(1, long_chapter_lines)))
+    line = "A revised line of text\n"
+    match each(Rewrite.all) {
+      :shorter => deliver("long.eml", line)
+      :same_size => deliver("long.eml", line.repeat(long_chapter_lines))
+      :longer => deliver("long.eml", line.repeat(long_chapter_lines + 1))
+      :unseen => revise_unseen("long.eml", line.repeat(long_chapter_lines))
+    }
+
     var received = List<u8>()
     expect read_to_end(socket, edit received) fails _  // The connection is reset.
     expect received.contains("+OK 1200000 octets\r\nA line of the chapter.\r\n")
@@ -613,6 +656,29 @@ test "a revision that arrives under a marked message's name is kept" with scenar
     deliver("1.eml", "uno\r\n")
     remove_file("data/mail/ann/2.eml")
     sign_off("ann")
+    expect files_left() == ["1.eml", "3.eml"]
+  })
+}
+
+test "a revision that only its text gives away is kept" with scenarios {
+  with_mail(() => {
+    sign_in("ann")
+    mark(1)
+    mark(2)
+    revise_unseen("1.eml", "uno\r\n")
+    sign_off("ann")
+    expect files_left() == ["1.eml", "3.eml"]
+    expect read_file("data/mail/ann/1.eml") == "uno\r\n"
+  })
+}
+
+test "a marked file that can't be read to check it is kept, under its own name" with scenarios {
+  with_mail(() => {
+    sign_in("ann")
+    mark(1)
+    mark(2)
+    main_host().run_function(() => file_details.chmod("data/mail/ann/1.eml", 0))
+    expect ask("ann", "QUIT") == "-ERR some deleted messages not removed"
     expect files_left() == ["1.eml", "3.eml"]
   })
 }

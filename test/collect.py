@@ -104,6 +104,35 @@ def a_file_is_offered_once_it_is_closed():
     assert sign_in("cy").stat() == (1, 16)
 
 
+def a_replacement_with_the_same_name_size_and_time_is_a_new_message():
+    """A disk such as ext4 gives it the old file's inode too, which a simulated one doesn't."""
+    path = add_translator("fay") / "1.eml"
+
+    def write(to, text):
+        to.write_bytes(text)
+        os.utime(to, (1_700_000_000, 1_700_000_000))
+
+    def remove_and_write():
+        path.unlink()
+        write(path, b"final\n")
+
+    def rename_twice():
+        for text in [b"draft\n", b"final\n"]:
+            write(path.with_name(".new"), text)
+            path.with_name(".new").rename(path)
+
+    for replace in [remove_and_write, rename_twice] * 10:
+        write(path, b"first\n")
+        client = sign_in("fay")
+        time.sleep(0.02)  # Within one tick of the disk's clock, RETR is reset instead of refused.
+        replace()
+        client.sock.sendall(b"RETR 1\r\n")
+        assert client.file.readline().startswith(b"-ERR")
+        client.dele(1)
+        client.quit()
+        assert path.read_bytes() == b"final\n"
+
+
 def a_huge_chapter_arrives_whole():
     choices = random.Random(1).choices
     lines = [bytes(choices(b"..ab \xff", k=size)) for size in range(2000)] * 100  # 200 MB
@@ -166,6 +195,7 @@ with server(PORT):
         a_chapter_arrives_whole_and_goes_on_quit,
         a_second_server_shares_the_lock_and_an_idle_session_loses_it,
         a_file_is_offered_once_it_is_closed,
+        a_replacement_with_the_same_name_size_and_time_is_a_new_message,
         a_huge_chapter_arrives_whole,
         a_crowded_mailbox_is_emptied,
         many_translators_collect_at_once,
