@@ -23,7 +23,8 @@
   out and logged.
 - RETR of a file that has changed or gone since sign-in gets -ERR. If the change only shows during the
   download, the connection is reset.
-- QUIT reads each marked file again before removing it. One that it can't read is kept, with -ERR.
+- QUIT reads each marked file again before removing it. One that it can't read is kept, with -ERR,
+  and so is one that the system says is open for writing.
 - A QUIT that crashes or fails partway may leave some messages that were marked, or their revisions.
   They're still offered, though their files may be named set-aside-… from then on.
 - A name has 1 to 40 ASCII letters, digits or any of `. _ - @`, and can't begin with a period. Its

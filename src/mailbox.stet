@@ -133,12 +133,18 @@ fn remove_unless_changed(folder: io.Folder, message: Message) {
 }
 
 fn remove_if_same(folder: io.Folder, name: Str, message: Message) -> Bool {
+  if folder.stat(name) != message.file.stat { return false }
+
+  // What staff are about to write would be lost with the file.
+  if folder.is_open_for_writing(name) == true { fail folder.error(name, :busy) }
+
   // While it's open, no other file can be given its inode.
   _checked = open_checked(folder, name, message) catch e {
     if is_changed_by_staff(e) { return false }
     fail e
   }
 
+  // That read let other tasks run, and may have taken a while.
   if folder.stat(name) != message.file.stat { return false }
   folder.remove(name, durable: false)
   true

@@ -672,6 +672,20 @@ test "a revision that only its text gives away is kept" with scenarios {
   })
 }
 
+test "a marked file that staff have opened to revise is kept" with scenarios {
+  with_mail(() => {
+    sign_in("ann")
+    mark(1)
+    mark(2)
+    revising = main_host().run_function(() => io.open_to_write("data/mail/ann/1.eml"))
+    reply = ask("ann", "QUIT")
+    main_host().run_function(() => revising.add("and a correction\n"))
+    expect files_left() == ["1.eml", "3.eml"]
+    expect read_file("data/mail/ann/1.eml") == "one\r\nand a correction\n"
+    expect reply == "-ERR some deleted messages not removed"
+  })
+}
+
 test "a marked file that can't be read to check it is kept, under its own name" with scenarios {
   with_mail(() => {
     sign_in("ann")
