@@ -17,6 +17,17 @@ pub type Command =
 
 // Returns none for an unknown command, or one with the wrong arguments.
 pub fn parse(line: [u8]) -> Command? {
+  // The commands that decide what's removed are never read into a line that says something else.
+  claim if result is some(:quit) { has_keyword(line, "QUIT") }
+  claim if result is some(:dele(number)) {
+    has_keyword(line, "DELE")
+      and line[5..].utf8() is some(rest)
+      and rest.words().list() is [digits]
+      and digits.parse_digits(10) == number
+  }
+
+  claim if line.equals_no_case_ascii("RSET") { result is some(:rset) }
+
   // A password is the whole rest of its line, since it may have spaces in it.
   (keyword, rest) = line.cut(' ')
   if keyword.equals_no_case_ascii("PASS") { return :pass(try rest) }
@@ -34,4 +45,8 @@ pub fn parse(line: [u8]) -> Command? {
     ("QUIT", []) => :quit
     else => none
   }
+}
+
+spec fn has_keyword(line: [u8], keyword: Str) -> Bool {
+  line[..line.find_or_end(' ')].equals_no_case_ascii(keyword)
 }

@@ -3,7 +3,7 @@ import io
 import net
 import server/listener { Connection }
 import ./accounts { SignInError }
-import ./listing { Message, Row }
+import ./listing { Listing, Message, Row }
 import ./mailbox { InUse, Mailbox }
 import ./protocol { Command }
 import ./wire
@@ -28,6 +28,14 @@ pub fn run(edit connection: Connection, data: Path) {
     last Connection.read_line(_, _) returned line and protocol.parse(line) is some(:quit)
   }
 
+  // It signs off with the marks that the translator's commands left.
+  claim before Mailbox.sign_off(signed_off) {
+    any answer_until_quit(_, answered) returned _ {
+      identical(answered.listing, signed_off.listing)
+    }
+  }
+
+  claim answer_until_quit.calls.size <= 1
   claim never uses files except [files.read, mailbox.open, Mailbox.sign_off]
 
   reply(edit connection, "+OK mail drop ready")
@@ -94,10 +102,17 @@ fn open_mailbox(edit connection: Connection, data: Path, name: Str, password: [u
 
 // RFC 1939's TRANSACTION state. It returns only for QUIT, and fails if the session ends otherwise.
 fn answer_until_quit(edit connection: Connection, edit inbox: Mailbox) {
+  proved require inbox.listing.marks.is_empty()
+
   // **Numbers hold steady.**
   claim identical(inbox.listing.messages, old inbox.listing.messages)
 
+  // **Marked by DELE alone.**
+  claim if succeeds { has_asked_marks(inbox.listing) }
+
   loop {
+    invariant has_asked_marks(inbox.listing)
+
     match next_command(edit connection) {
       :stat => {
         rows = inbox.listing.rows()
@@ -124,6 +139,16 @@ fn answer_until_quit(edit connection: Connection, edit inbox: Mailbox) {
       :quit => return
       :user(_) | :pass(_) => reply(edit connection, "-ERR already signed in")
     }
+  }
+}
+
+// Whether the marks are just the messages' numbers that were given to DELE since the last RSET.
+spec fn has_asked_marks(listing: Listing) -> Bool {
+  every number: Int {
+    listing.marks.has(number)
+      == (1 <= number <= listing.messages.size
+        and next_command returned :dele(number)
+        and after next_command(_) returned :rset { next_command returned :dele(number) })
   }
 }
 
@@ -159,6 +184,15 @@ pub fn send_goodbye(socket: net.Conn, reason: listener.EndReason) {
 // Refuses each line that isn't a command, but stays connected, since mail programs try out
 // extensions such as CAPA and do without those that are refused.
 fn next_command(edit connection: Connection) -> Command {
+  // The command is the first line that is one, so none is skipped or made up.
+  claim if succeeds {
+    last Connection.read_line(_, _) returned line and protocol.parse(line) == result
+  }
+
+  claim before Connection.read_line(_, _) {
+    every Connection.read_line(_, _) returned line { protocol.parse(line) is none }
+  }
+
   loop {
     connection.mark_idle()
     line = connection.read_line(protocol.max_line_size) catch :too_long {
