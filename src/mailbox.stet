@@ -1,13 +1,11 @@
 // A translator's mail on disk. It's the folder mail/NAME in the data folder, with a file for each
 // message.
 import codec
-import file_details
 import io
 import tasks
-import xxh
 import ./accounts { Name, Translator }
 import ./listing { Listing, Message }
-import ./wire
+import ./message_file { MessageFile, measure }
 
 // Staff may share the server's group, but this machine's other users have no business in there.
 const folder_mode = 0o770
@@ -56,19 +54,6 @@ fn find_message(folder: io.Folder, entry: io.Entry) -> Message? {
 // Whether a file couldn't be read because its name no longer stands for what was listed.
 fn is_changed_by_staff(failure: io.Error) -> Bool {
   failure.reason is :missing | :changed | :link | :is_folder | :not_file
-}
-
-fn measure(folder: io.Folder, entry: io.Entry) -> Message {
-  if folder.is_open_for_writing(entry.name) == true { fail folder.error(entry.name, :changed) }
-
-  var size: Size = 0
-  file = open_listed(folder, entry.name, entry.stat)
-  changed = file_details.metadata_of(file).changed
-  checksum = read_chunks(file, entry.stat, (previous, chunk) => {
-    size += wire.received_size(previous, chunk)
-  })
-
-  Message { file: entry, size, checksum, changed }
 }
 
 pub fn Mailbox.mark(edit self, number: Int) -> Bool { @listing.mark(number) }
@@ -139,7 +124,7 @@ fn remove_if_same(folder: io.Folder, name: Str, message: Message) -> Bool {
   if folder.is_open_for_writing(name) == true { fail folder.error(name, :busy) }
 
   // While it's open, no other file can be given its inode.
-  _checked = open_checked(folder, name, message) catch e {
+  _checked = message_file.open_checked(folder, name, message) catch e {
     if is_changed_by_staff(e) { return false }
     fail e
   }
@@ -150,61 +135,6 @@ fn remove_if_same(folder: io.Folder, name: Str, message: Message) -> Bool {
   true
 }
 
-fn open_checked(folder: io.Folder, name: Str, message: Message) -> MessageFile {
-  opened = MessageFile(folder, name, message)
-  opened.check_text()
-  opened
-}
-
 pub fn Mailbox.open_message(self, message: Message) -> MessageFile {
-  opened = MessageFile(@folder, message.file.name, message)
-
-  // The download checks the text too, but only once it's too late to refuse with -ERR.
-  if file_details.metadata_of(opened.file).changed != message.changed { opened.check_text() }
-  opened
-}
-
-// A listed message's open file. Staff may replace or rewrite one at any time, and what it holds
-// then isn't the message that has its number. That fails with `:changed`.
-//
-// Its `Stat` doesn't always show that, since a copy can keep the size and the time, and a new file
-// is often given the inode of one that was just removed. So each read compares the checksum too.
-pub type MessageFile { file: io.File, message: Message }
-
-fn MessageFile.new(folder: io.Folder, name: Str, message: Message) -> MessageFile {
-  MessageFile { file: open_listed(folder, name, message.file.stat), message }
-}
-
-fn MessageFile.check_text(self) {
-  @read<io.Error>((_, _) => {})
-}
-
-// Calls `use` as `read_chunks` does. If this returns, that was the listed message, and all of it.
-pub fn MessageFile.read<E>(self, use: fn(u8, [u8]) fails E | io.Error) {
-  if read_chunks(@file, @message.file.stat, use) != @message.checksum { fail @file.error(:changed) }
-}
-
-fn open_listed(folder: io.Folder, name: Str, listed: io.Stat) -> io.File {
-  file = folder.open(name)
-  check_stat(file, listed)
-  file
-}
-
-fn check_stat(file: io.File, listed: io.Stat) {
-  if file.stat() != listed { fail file.error(:changed) }
-}
-
-// Calls `use` with each chunk and the byte before it, and ends an unfinished last line. Returns the
-// file's checksum.
-fn read_chunks<E>(file: io.File, listed: io.Stat, use: fn(u8, [u8]) fails E | io.Error) -> u64 {
-  var previous = wire.line_start, checksum = xxh.Xxh64.new()
-  file.read_with(chunk => {
-    checksum.add(chunk)
-    use(previous, chunk)
-    previous = chunk.last() else previous
-  })
-
-  if previous != '\n' { use(previous, "\n") }
-  check_stat(file, listed)
-  checksum.digest()
+  message_file.open_to_send(@folder, message)
 }

@@ -5,6 +5,7 @@ import server/listener { Connection }
 import ./accounts { SignInError }
 import ./listing { Listing, Message, Row }
 import ./mailbox { InUse, Mailbox }
+import ./message_file { MessageFile }
 import ./protocol { Command }
 import ./wire
 
@@ -164,13 +165,18 @@ fn send_message(edit connection: Connection, inbox: Mailbox, message: Message) {
   }
 
   reply(edit connection, "+OK {message.size} octets")
-  file.read((previous, chunk) => connection.send(wire.encode(previous, chunk))) catch io.Error(e) {
+  send_text(edit connection, file) catch io.Error(e) {
     // After +OK, hanging up is the only way to say that the message isn't whole.
     Log.line("can't finish sending a message: {e}")
     fail listener.EndReason.aborted
   }
+}
 
-  connection.send(wire.terminator)
+fn send_text(edit connection: Connection, opened: MessageFile) {
+  var chunks = opened.chunks(), encoder = wire.Encoder()
+  while chunks.advance() { connection.send(encoder.add(chunks.current())) }
+
+  connection.send(encoder.finish())
 }
 
 // RFC 1939 has an idle session closed without a word, and the same goes for a shutdown.

@@ -1,14 +1,47 @@
 // How a message's text travels (RFC 1939, section 3). Lines end in CR LF, one that begins with a
 // period gets a second, and a line of just a period ends the message.
 //
-// A message is handled in chunks, so each function takes the byte that came before its text.
+// A message is handled in chunks, so an `Encoder` or a `Counter` keeps the byte that came last.
 
 // What stands in for the byte before a message's first.
-pub const line_start: u8 = '\n'
+const line_start: u8 = '\n'
 
 pub const terminator = ".\r\n"
 
-pub fn encode(previous: u8, text: [u8]) -> List<u8> {
+// Turns a file's chunks into the lines of a reply.
+pub type Encoder { previous: u8 = line_start }
+
+pub fn Encoder.new() -> Encoder { Encoder {} }
+
+pub fn Encoder.add(edit self, chunk: [u8]) -> List<u8> {
+  piece = encode(@previous, chunk)
+  @previous = chunk.last() else @previous
+  piece
+}
+
+// Ends an unfinished last line, and then the message.
+pub fn Encoder.finish(self) -> List<u8> {
+  encode(@previous, line_ending(@previous)) + terminator.bytes
+}
+
+// Adds up the size that a file's chunks will arrive at.
+pub type Counter { previous: u8 = line_start, size: Size = 0 }
+
+pub fn Counter.new() -> Counter { Counter {} }
+
+pub fn Counter.add(edit self, chunk: [u8]) {
+  @size += received_size(@previous, chunk)
+  @previous = chunk.last() else @previous
+}
+
+pub fn Counter.finish(self) -> Size { @size + received_size(@previous, line_ending(@previous)) }
+
+// What a text that ends with this byte lacks.
+fn line_ending(last: u8) -> [u8] {
+  if last == '\n' { "" } else { "\n" }
+}
+
+fn encode(previous: u8, text: [u8]) -> List<u8> {
   claim result == encoded(previous, text)
 
   var out = List<u8>(), last = previous
@@ -23,7 +56,7 @@ pub fn encode(previous: u8, text: [u8]) -> List<u8> {
 }
 
 // The size of the text as the translator receives it, so with CR LF but without the added periods.
-pub fn received_size(previous: u8, text: [u8]) -> Size {
+fn received_size(previous: u8, text: [u8]) -> Size {
   claim result == with_crlf(previous, text).size
 
   var size = 0, last = previous

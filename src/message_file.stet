@@ -1,0 +1,85 @@
+// Reading a message's file. Staff may replace or rewrite one at any time, and what it holds then
+// isn't the message that has its number. That fails with `:changed`.
+//
+// Its `Stat` doesn't always show that, since a copy can keep the size and the time, and a new file
+// is often given the inode of one that was just removed. So each read compares a checksum too.
+import file_details
+import io
+import xxh
+import ./listing { Message }
+import ./wire
+
+const max_chunk_size = 256 << 10
+
+pub fn measure(folder: io.Folder, entry: io.Entry) -> Message {
+  if folder.is_open_for_writing(entry.name) == true { fail folder.error(entry.name, :changed) }
+
+  file = open_listed(folder, entry.name, entry.stat)
+  changed = file_details.metadata_of(file).changed
+  var chunks = Chunks(file, entry.stat, expected: none), counter = wire.Counter()
+  while chunks.advance() { counter.add(chunks.current()) }
+
+  Message { file: entry, size: counter.finish(), checksum: chunks.checksum.digest(), changed }
+}
+
+// A listed message's open file.
+pub type MessageFile { pub readonly file: io.File, pub readonly message: Message }
+
+// Opens the message's file, which now has this name, and reads it through.
+pub fn open_checked(folder: io.Folder, name: Str, message: Message) -> MessageFile {
+  opened = MessageFile { file: open_listed(folder, name, message.file.stat), message }
+  opened.check_text()
+  opened
+}
+
+pub fn open_to_send(folder: io.Folder, message: Message) -> MessageFile {
+  opened = MessageFile { file: open_listed(folder, message.file.name, message.file.stat), message }
+
+  // The download checks the text too, but only once it's too late to refuse with -ERR.
+  if file_details.metadata_of(opened.file).changed != message.changed { opened.check_text() }
+  opened
+}
+
+fn open_listed(folder: io.Folder, name: Str, listed: io.Stat) -> io.File {
+  file = folder.open(name)
+  if file.stat() != listed { fail file.error(:changed) }
+  file
+}
+
+fn MessageFile.check_text(self) {
+  var chunks = @chunks()
+  while chunks.advance() {}
+}
+
+pub fn MessageFile.chunks(self) -> Chunks { Chunks(@file, @message.file.stat, @message.checksum) }
+
+// One read of a file, from its start to its end.
+pub type Chunks {
+  pub readonly file: read io.File,
+  listed: io.Stat,
+  expected: u64?,  // the checksum, unless this is the first read
+  buffer: List<u8>,
+  filled: Size = 0,           // how much of the buffer is the current chunk
+  pub readonly at: Size = 0,  // where that chunk ends in the file
+  checksum: xxh.Xxh64 = xxh.Xxh64.new(),
+} where filled <= buffer.size
+
+fn Chunks.new(file: io.File, listed: io.Stat, expected: u64?) -> Chunks {
+  buffer = List.filled(listed.size.clamp(1, max_chunk_size), u8(0))
+  Chunks { file, listed, expected, buffer }
+}
+
+pub fn Chunks.current(self) -> [u8] { @buffer[..@filled] }
+
+// Reads the next chunk. Returns false at the end, but only if that was the listed message.
+pub fn Chunks.advance(edit self) -> Bool {
+  @filled = @file.read_at(@at, edit @buffer)
+  if @filled > @listed.size - @at { fail @file.error(:changed) }
+  @at += @filled
+  @checksum.add(@buffer[..@filled])
+  if @filled > 0 { return true }
+
+  if @file.stat() != @listed { fail @file.error(:changed) }
+  if @expected is some(listed) and @checksum.digest() != listed { fail @file.error(:changed) }
+  false
+}
