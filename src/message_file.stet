@@ -12,12 +12,29 @@ import ./wire
 const max_chunk_size = 256 << 10
 
 pub fn measure(folder: io.Folder, entry: io.Entry) -> Message {
+  // **At the size that was listed.** It's the size at which all of the file's text will arrive.
+  claim every text: List<u8> {
+    if succeeds and io.holds(folder.name_of(entry.name), text) {
+      result.size == wire.received(text).size
+    }
+  }
+
+  claim if succeeds { result.file == entry }
+  claim never uses files except [files.read]
+
   if folder.is_open_for_writing(entry.name) == true { fail folder.error(entry.name, :changed) }
 
   file = open_listed(folder, entry.name, entry.stat)
   changed = file_details.metadata_of(file).changed
   var chunks = Chunks(file, entry.stat, expected: none), counter = wire.Counter()
-  while chunks.advance() { counter.add(chunks.current()) }
+  while chunks.advance() {
+    invariant chunks.file.name == file.name
+    invariant every text: List<u8> {
+      if io.holds(file.name, text) { chunks.at <= text.size and counter.text == text[..chunks.at] }
+    }
+
+    counter.add(chunks.current())
+  }
 
   Message { file: entry, size: counter.finish(), checksum: chunks.checksum.digest(), changed }
 }

@@ -165,18 +165,49 @@ fn send_message(edit connection: Connection, inbox: Mailbox, message: Message) {
   }
 
   reply(edit connection, "+OK {message.size} octets")
-  send_text(edit connection, file) catch io.Error(e) {
+  _ = send_text(edit connection, file) catch io.Error(e) {
     // After +OK, hanging up is the only way to say that the message isn't whole.
     Log.line("can't finish sending a message: {e}")
     fail listener.EndReason.aborted
   }
 }
 
-fn send_text(edit connection: Connection, opened: MessageFile) {
-  var chunks = opened.chunks(), encoder = wire.Encoder()
-  while chunks.advance() { connection.send(encoder.add(chunks.current())) }
+fn send_text(edit connection: Connection, opened: MessageFile) -> Transcript {
+  // **A chapter arrives whole.** A mail program reads back all of the file from what was sent.
+  claim every text: List<u8> {
+    if succeeds and io.holds(opened.file.name, text) { wire.delivers(result.sent, text) }
+  }
 
-  connection.send(encoder.finish())
+  claim never uses files except [files.read]
+  claim never uses network except [Transcript.send]
+
+  var chunks = opened.chunks(), encoder = wire.Encoder(), transcript = Transcript {}
+  while chunks.advance() {
+    invariant chunks.file.name == opened.file.name and transcript.sent == encoder.output
+    invariant every text: List<u8> {
+      if io.holds(opened.file.name, text) {
+        chunks.at <= text.size and encoder.text == text[..chunks.at]
+      }
+    }
+
+    transcript.send(edit connection, encoder.add(chunks.current()))
+  }
+
+  transcript.send(edit connection, encoder.finish())
+  transcript
+}
+
+// All that has been sent through it, for claims to speak of. It takes no memory.
+type Transcript { sent: ProofOnly<List<u8>> = proof_only([]) }
+
+fn Transcript.send(edit self, edit connection: Connection, bytes: [u8]) {
+  claim if succeeds {
+    Connection.send.calls.size == 1
+      and any Connection.send(_, sent) returned _ { @sent == old @sent + sent }
+  }
+
+  connection.send(bytes)
+  @sent = proof_only(@sent + bytes)
 }
 
 // RFC 1939 has an idle session closed without a word, and the same goes for a shutdown.

@@ -8,33 +8,63 @@ const line_start: u8 = '\n'
 
 pub const terminator = ".\r\n"
 
-// Turns a file's chunks into the lines of a reply.
-pub type Encoder { previous: u8 = line_start }
+// Turns a file's chunks into the lines of a reply. `text` is all that it has been given, and
+// `output` is all that it has returned.
+pub type Encoder {
+  previous: u8 = line_start,
+  pub readonly text: ProofOnly<List<u8>> = proof_only([]),
+  pub readonly output: ProofOnly<List<u8>> = proof_only([]),
+}
+  claim @previous == last_byte(line_start, @text) and @output == encoded(line_start, @text)
 
 pub fn Encoder.new() -> Encoder { Encoder {} }
 
 pub fn Encoder.add(edit self, chunk: [u8]) -> List<u8> {
+  claim @text == old @text + chunk and @output == old @output + result
+
+  proof chunks_join_up(line_start, @text, chunk)
   piece = encode(@previous, chunk)
   @previous = chunk.last() else @previous
+  (@text, @output) = (proof_only(@text + chunk), proof_only(@output + piece))
   piece
 }
 
 // Ends an unfinished last line, and then the message.
 pub fn Encoder.finish(self) -> List<u8> {
-  encode(@previous, line_ending(@previous)) + terminator.bytes
+  claim delivers(@output + result, @text)
+
+  ending = line_ending(@previous)
+  proof chunks_join_up(line_start, @text, ending)
+  proof arrives_whole(line_start, @text + ending)
+  encode(@previous, ending) + terminator.bytes
 }
 
-// Adds up the size that a file's chunks will arrive at.
-pub type Counter { previous: u8 = line_start, size: Size = 0 }
+// Adds up the size that a file's chunks will arrive at. `text` is all that it has been given.
+pub type Counter {
+  previous: u8 = line_start,
+  size: Size = 0,
+  pub readonly text: ProofOnly<List<u8>> = proof_only([]),
+}
+  claim @previous == last_byte(line_start, @text) and @size == with_crlf(line_start, @text).size
 
 pub fn Counter.new() -> Counter { Counter {} }
 
 pub fn Counter.add(edit self, chunk: [u8]) {
+  claim @text == old @text + chunk
+
+  proof chunks_join_up(line_start, @text, chunk)
   @size += received_size(@previous, chunk)
   @previous = chunk.last() else @previous
+  @text = proof_only(@text + chunk)
 }
 
-pub fn Counter.finish(self) -> Size { @size + received_size(@previous, line_ending(@previous)) }
+pub fn Counter.finish(self) -> Size {
+  claim result == received(@text).size
+
+  ending = line_ending(@previous)
+  proof chunks_join_up(line_start, @text, ending)
+  @size + received_size(@previous, ending)
+}
 
 // What a text that ends with this byte lacks.
 fn line_ending(last: u8) -> [u8] {
@@ -70,7 +100,17 @@ fn received_size(previous: u8, text: [u8]) -> Size {
 
 // ## What's proved
 
-// The text with a CR before each LF that lacks one. This is what a translator should end up with.
+// What a translator should end up with, if the message's file holds this text.
+pub spec fn received(text: [u8]) -> [u8] {
+  with_crlf(line_start, if text.size == 0 or text.last() == '\n' { text } else { text + ['\n'] })
+}
+
+// Whether a mail program that's sent these lines gets that, and stops exactly at their end.
+pub spec fn delivers(lines: [u8], text: [u8]) -> Bool {
+  client_reads(:at_line_start, lines) == received(text)
+}
+
+// The text with a CR before each LF that lacks one.
 spec fn with_crlf(previous: u8, text: [u8]) -> [u8] {
   byte = text.first() else return []
   (if byte == '\n' and previous != '\r' { ['\r', byte] } else { [byte] })
