@@ -17,7 +17,7 @@ pub fn create(data: Path, name: Name) {
 
 // An open mailbox. The system holds the lock for as long as this value lives, so no way of ending
 // a session can leave it behind, and it keeps out a second server on the same data too.
-pub type Mailbox { folder: io.Folder, lock: io.Lock, pub readonly listing: Listing }
+pub type Mailbox { pub readonly folder: io.Folder, lock: io.Lock, pub readonly listing: Listing }
 
 pub data InUse {}
 
@@ -26,6 +26,11 @@ pub fn open(data: Path, owner: Translator) -> Mailbox {
   claim never uses files except [files.read, io.Folder.open_to_edit, io.Folder.lock]
   claim if succeeds {
     io.Folder.lock returned _ and result.listing.marks.is_empty()
+  }
+
+  // Each listed size is one that was measured.
+  claim if succeeds {
+    every message in result.listing.messages { measure returned message }
   }
 
   folder = io.Folder.open_to_edit("{data}/mail/{owner.name}")
@@ -96,6 +101,13 @@ pub fn Mailbox.sign_off(take self) -> Bool {
 // So that they can't replace it between the check and the removal, it first gets a name that they
 // don't use. That isn't a hidden one, so a file that a crash leaves there is still a message.
 fn remove_unless_changed(folder: io.Folder, message: Message) {
+  claim before remove_if_same(_, _, removed) { removed == message }
+  claim before io.Folder.rename(_, from, to) {
+    from == message.file.name and to.starts_with("set-aside-")
+  }
+
+  claim never uses files except [remove_if_same, io.Folder.rename, io.Folder.rename_new]
+
   name = message.file.name
   aside = "set-aside-{codec.hex(Random.bytes(8))}"
   folder.rename(name, aside, durable: false) catch e {
@@ -118,6 +130,17 @@ fn remove_unless_changed(folder: io.Folder, message: Message) {
 }
 
 fn remove_if_same(folder: io.Folder, name: Str, message: Message) -> Bool {
+  // **Never a revision.** The file has been read through, and its name is looked up once more.
+  claim before io.Folder.remove(_, removed) {
+    removed == name
+      and message_file.open_checked(name: name, message: message) returned _
+      and after message_file.open_checked(_, _, _) returned _ {
+        any io.Folder.stat(_, path) returned stat { path == name and stat == message.file.stat }
+      }
+  }
+
+  claim never uses files except [files.read, io.Folder.remove]
+
   if folder.stat(name) != message.file.stat { return false }
 
   // What staff are about to write would be lost with the file.

@@ -44,6 +44,9 @@ pub type MessageFile { pub readonly file: io.File, pub readonly message: Message
 
 // Opens the message's file, which now has this name, and reads it through.
 pub fn open_checked(folder: io.Folder, name: Str, message: Message) -> MessageFile {
+  claim if succeeds { was_read_as(message) }
+  claim before io.Folder.open(_, opened_name) { opened_name == name }
+
   opened = MessageFile { file: open_listed(folder, name, message.file.stat), message }
   opened.check_text()
   opened
@@ -69,6 +72,14 @@ fn MessageFile.check_text(self) {
 }
 
 pub fn MessageFile.chunks(self) -> Chunks { Chunks(@file, @message.file.stat, @message.checksum) }
+
+// Whether a file has just been read to its end, and had this message's `Stat` and checksum.
+pub spec fn was_read_as(message: Message) -> Bool {
+  last Chunks.advance(chunks) returned false
+    and chunks.checksum.digest() == message.checksum
+    and last io.File.stat returned stat
+    and stat == message.file.stat
+}
 
 // One read of a file, from its start to its end.
 pub type Chunks {

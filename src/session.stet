@@ -111,6 +111,14 @@ fn answer_until_quit(edit connection: Connection, edit inbox: Mailbox) {
   // **Marked by DELE alone.**
   claim if succeeds { has_asked_marks(inbox.listing) }
 
+  // RETR sends the message that has had its number since sign-in.
+  claim before send_message(_, _, message) {
+    last next_command returned :retr(number)
+      and (old inbox.listing.messages).get(number - 1) == message
+  }
+
+  claim if succeeds { send_message never failed }
+
   loop {
     invariant has_asked_marks(inbox.listing)
 
@@ -159,6 +167,18 @@ fn send_rows(edit connection: Connection, rows: [Row]) {
 }
 
 fn send_message(edit connection: Connection, inbox: Mailbox, message: Message) {
+  // It's either refused or announced at its listed size, and then sent from its own file.
+  claim before send_text(_, opened) {
+    opened.message == message
+      and opened.file.name == inbox.folder.name_of(message.file.name)
+      and last reply(_, line) returned _
+      and line == "+OK {message.size} octets"
+  }
+
+  claim if succeeds { Mailbox.open_message failed _ or send_text returned _ }
+  claim reply.calls.size <= 1 and send_text.calls.size <= 1
+  claim never uses network except [reply, send_text]
+
   file = inbox.open_message(message) catch e {
     Log.line("can't open a message: {e}")
     return reply(edit connection, "-ERR that message can't be read now, sign in again")
@@ -177,6 +197,9 @@ fn send_text(edit connection: Connection, opened: MessageFile) -> Transcript {
   claim every text: List<u8> {
     if succeeds and io.holds(opened.file.name, text) { wire.delivers(result.sent, text) }
   }
+
+  // **Never passed off as whole.** It's only ended once it has turned out to be the listed one.
+  claim before wire.Encoder.finish(_) { message_file.was_read_as(opened.message) }
 
   claim never uses files except [files.read]
   claim never uses network except [Transcript.send]
