@@ -78,6 +78,9 @@ pub fn Listing.rows(self) -> List<Row> {
     @marks.has(index + 1) or any row in result { row.number == index + 1 }
   }
 
+  // They're in order, so none is listed twice.
+  claim every index in 1..result.size { result[index - 1].number < result[index].number }
+
   var rows = List<Row>()
   for index, message in @messages {
     number = index + 1
@@ -85,4 +88,23 @@ pub fn Listing.rows(self) -> List<Row> {
   }
 
   rows
+}
+
+// The reply to STAT.
+pub data Totals { count: Size = 0, size: Int = 0 }
+
+// Each message that isn't marked counts once, at its listed size.
+pub fn Listing.totals(self) -> Totals {
+  spec unmarked = range_list(0, @messages.size).filter(index => not @marks.has(index + 1))
+  claim result.count == unmarked.size
+  claim result.size == unmarked.sum(index => @messages.get(index)?.size else 0)
+
+  var totals = Totals {}
+  for index, message in @messages {
+    if @marks.has(index + 1) { continue }
+    totals.count += 1
+    totals.size += message.size
+  }
+
+  totals
 }

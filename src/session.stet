@@ -122,32 +122,54 @@ fn answer_until_quit(edit connection: Connection, edit inbox: Mailbox) {
   loop {
     invariant has_asked_marks(inbox.listing)
 
-    match next_command(edit connection) {
-      :stat => {
-        rows = inbox.listing.rows()
-        reply(edit connection, "+OK {rows.size} {rows.sum(row => row.size)}")
-      }
-      :list_all => send_rows(edit connection, inbox.listing.rows())
-      :list(number) => match inbox.listing.get(number) {
-        some(message) => reply(edit connection, "+OK {number} {message.size}")
-        none => reply(edit connection, no_such_message)
-      }
-      :retr(number) => match inbox.listing.get(number) {
-        some(message) => send_message(edit connection, inbox, message)
-        none => reply(edit connection, no_such_message)
-      }
-      :dele(number) => {
-        is_marked = inbox.mark(number)
-        reply(edit connection, if is_marked { "+OK marked" } else { no_such_message })
-      }
-      :rset => {
-        inbox.unmark_all()
-        reply(edit connection, "+OK nothing is marked")
-      }
-      :noop => reply(edit connection, "+OK")
-      :quit => return
-      :user(_) | :pass(_) => reply(edit connection, "-ERR already signed in")
+    command = next_command(edit connection)
+    if command is :quit { return }
+    answer(edit connection, edit inbox, command)
+  }
+}
+
+fn answer(edit connection: Connection, edit inbox: Mailbox, command: Command) {
+  // STAT and LIST report the listing as it stands.
+  claim if succeeds and command is :stat {
+    totals = inbox.listing.totals()
+    any reply(_, line) returned _ { line == "+OK {totals.count} {totals.size}" }
+  }
+
+  claim if succeeds and command is :list(number) and inbox.listing.get(number) is some(message) {
+    any reply(_, line) returned _ { line == "+OK {number} {message.size}" }
+  }
+
+  claim if succeeds and command is :list_all {
+    any send_rows(_, rows) returned _ { rows == inbox.listing.rows() }
+  }
+
+  claim reply.calls.size + send_rows.calls.size <= 1
+
+  match command {
+    :stat => {
+      totals = inbox.listing.totals()
+      reply(edit connection, "+OK {totals.count} {totals.size}")
     }
+    :list_all => send_rows(edit connection, inbox.listing.rows())
+    :list(number) => match inbox.listing.get(number) {
+      some(message) => reply(edit connection, "+OK {number} {message.size}")
+      none => reply(edit connection, no_such_message)
+    }
+    :retr(number) => match inbox.listing.get(number) {
+      some(message) => send_message(edit connection, inbox, message)
+      none => reply(edit connection, no_such_message)
+    }
+    :dele(number) => {
+      is_marked = inbox.mark(number)
+      reply(edit connection, if is_marked { "+OK marked" } else { no_such_message })
+    }
+    :rset => {
+      inbox.unmark_all()
+      reply(edit connection, "+OK nothing is marked")
+    }
+    :noop => reply(edit connection, "+OK")
+    :quit => {}  // Its reply has to wait for the sign-off.
+    :user(_) | :pass(_) => reply(edit connection, "-ERR already signed in")
   }
 }
 
