@@ -19,10 +19,12 @@ pub fn parse_name(text: Str) -> Name? { Name.of(text.lower_ascii()) }
 
 pub fn hash_password(password: Str) -> Text { account.check_and_hash(password, password_rules) }
 
+fn account_file(data: Path, name: Name) -> Path { "{data}/accounts/{name}" }
+
 // Creates the account if it's new.
 pub fn save(data: Path, name: Name, password_hash: Str) {
   io.make_private_folders("{data}/accounts")
-  io.save_private("{data}/accounts/{name}", password_hash)
+  io.save_private(account_file(data, name), password_hash)
 }
 
 // Someone who has given the right password. Only `sign_in` makes one.
@@ -49,8 +51,17 @@ pub fn sign_in(data: Path, socket: net.Conn, given_name: Str, password: [u8]) ->
 
 // Returns the account's name, its hash and its role, which is the same for everyone.
 fn find_account(data: Path, given_name: Str) -> (Text, Text, Int)? {
+  // A password is compared with the hash in that name's own file.
+  claim if succeeds and result is some((name, password_hash, _)) {
+    name == given_name.lower_ascii()
+      and last io.read_text(path, _) returned saved
+      and Name.of(name) is some(valid)
+      and path == account_file(data, valid)
+      and saved == password_hash
+  }
+
   name = try parse_name(given_name)
-  password_hash = io.read_text("{data}/accounts/{name}") catch e {
+  password_hash = io.read_text(account_file(data, name)) catch e {
     if e.reason is :missing { return none }
     Log.line("can't read an account: {e}")
     fail e.error()

@@ -15,6 +15,8 @@ pub fn create(data: Path, name: Name) {
   io.Folder.open_or_create("{data}/mail").make_folders(name, mode: folder_mode)
 }
 
+fn folder_of(data: Path, name: Name) -> Path { "{data}/mail/{name}" }
+
 // An open mailbox. The system holds the lock for as long as this value lives, so no way of ending
 // a session can leave it behind, and it keeps out a second server on the same data too.
 pub type Mailbox { pub readonly folder: io.Folder, lock: io.Lock, pub readonly listing: Listing }
@@ -28,12 +30,17 @@ pub fn open(data: Path, owner: Translator) -> Mailbox {
     io.Folder.lock returned _ and result.listing.marks.is_empty()
   }
 
+  // It's the owner's own folder, and nothing in it is looked at before others are locked out.
+  claim before io.Folder.open_to_edit(path) { path == folder_of(data, owner.name) }
+  claim before io.Folder.lock(_, _, is_shared) { not is_shared }
+  claim before io.Folder.list(_, _) { io.Folder.lock returned _ }
+
   // Each listed size is one that was measured.
   claim if succeeds {
     every message in result.listing.messages { measure returned message }
   }
 
-  folder = io.Folder.open_to_edit("{data}/mail/{owner.name}")
+  folder = io.Folder.open_to_edit(folder_of(data, owner.name))
   lock = folder.lock(0s) catch io.Error { reason: :busy, .. } { fail InUse {} }
   var messages = folder.list().filter_map(entry => find_message(folder, entry))
   messages.sort_by(message => message.file.stat.modified)
@@ -71,6 +78,13 @@ pub fn Mailbox.sign_off(take self) -> Bool {
   claim before remove_unless_changed(_, message) {
     any index in 0..@listing.messages.size {
       @listing.marks.has(index + 1) and @listing.messages[index] == message
+    }
+  }
+
+  // A sign-off that's confirmed has left none of them out.
+  claim if result {
+    every index, message in @listing.messages {
+      if @listing.marks.has(index + 1) { remove_unless_changed(message: message) returned _ }
     }
   }
 

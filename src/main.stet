@@ -40,6 +40,9 @@ fn main() {
 }
 
 fn serve(data: Path, address: net.Address, options: listener.Options) {
+  // Nothing that's added beside the sessions can get round their claims.
+  claim never uses files except [files.read, session.run]
+
   account.reserve_hash_memory()
   with account.LoginCache = account.MemoryLoginCache.new() {
     has_listened = listener.serve(

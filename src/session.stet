@@ -36,6 +36,11 @@ pub fn run(edit connection: Connection, data: Path) {
     }
   }
 
+  // **Passwords.** A mailbox only opens for the translator who has just signed in.
+  claim before mailbox.open(_, owner) {
+    last accounts.sign_in returned translator and translator.name == owner.name
+  }
+
   claim answer_until_quit.calls.size <= 1
   claim never uses files except [files.read, mailbox.open, Mailbox.sign_off]
 
