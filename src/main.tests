@@ -185,6 +185,54 @@ test "a new password replaces the old one without a restart" with scenarios {
   })
 }
 
+test "removing an account stops sign-ins, even with a password that just worked" with scenarios {
+  with_server(() => {
+    sign_in("ann")
+    sign_off("ann")
+    remove_file("data/accounts/ann")
+    expect try_sign_in("a", "ann", password_of("ann")) == wrong_password
+  })
+}
+
+test "an empty or damaged account file lets nobody in" with scenarios {
+  with_server(() => {
+    damaged = each("", "garbage", "$argon2id$")
+    write_file("data/accounts/ann", damaged)
+    for password in ["", damaged, password_of("ann")] {
+      expect try_sign_in("a", "ann", password).starts_with("-ERR")
+    }
+  })
+}
+
+// Everything that a stranger and bo are told, when they try what they can.
+fn outsiders_replies() -> List<Text> {
+  probes = "STAT\r\nLIST\r\nLIST 2\r\nRETR 1\r\nRETR 2\r\nDELE 2\r\nRSET\r\n"
+  [
+    send("stranger", "{probes}USER ann\r\n{probes}USER ann\r\nPASS a guess\r\n{probes}"),
+    send("bo", "USER bo\r\nPASS {password_of("bo")}\r\nUSER ann\r\n{probes}QUIT\r\n"),
+  ]
+}
+
+type Secret = has_mail | is_signed_in | has_no_mailbox | has_no_account
+
+test "no reply tells an outsider about ann's account, mail or session" with scenarios {
+  with_server(() => {
+    write_file("data/mail/bo/1.eml", "for bo\n")
+    before = outsiders_replies()
+    expect before[0].ends_with("{wrong_password}\r\n") and before[1].contains("for bo")
+    match each(Secret.all) {
+      :has_mail => for name in all_files { deliver(name, "for ann\n") }
+      :is_signed_in => sign_in("ann")
+      :has_no_mailbox => main_host().run_function(() => io.remove("data/mail/ann"))
+      :has_no_account => remove_file("data/accounts/ann")
+    }
+
+    for client in ["stranger", "bo"] { close(client) }
+
+    expect outsiders_replies() == before
+  })
+}
+
 test "guessing is slowed down" with scenarios {
   with_server(() => {
     replies = tasks.map_index(12, i => try_sign_in("guesser-{i}", "ann", "guess {i}"))
