@@ -463,6 +463,26 @@ test "a new chapter waits for the next session, where the oldest comes first" wi
   })
 }
 
+test "numbers go by age and then by name, even for odd times and names" with scenarios {
+  with_server(() => {
+    oldest_first = [("z", -86_400), ("a b\n", 0), ("b".repeat(255), 0), ("é", 0), ("0", 1 << 33)]
+    for index, (name, seconds) in reverse oldest_first {
+      deliver(name, "{index + 1}\r\n")
+      time = system.FileTime.from_seconds(seconds)
+      main_host().run_function(() => file_details.set_times("data/mail/ann/{name}", time, time))
+    }
+
+    sign_in("ann")
+    for number in 1..=5 {
+      expect ask("ann", "RETR {number}") == "+OK 3 octets\r\n{number}\r\n."
+      mark(number)
+    }
+
+    sign_off("ann")
+    expect files_left() == []
+  })
+}
+
 // ## Downloading
 
 test "RETR sends the message, with its leading periods doubled" with scenarios {
@@ -760,6 +780,22 @@ test "a revision that arrives during the sign-off is kept" with scenarios {
 
     expect files_left() == all_files
     expect read_file("data/mail/ann/1.eml") == "revised\n"
+  })
+}
+
+test "a sign-in that races a sign-off never sees it half done" with scenarios {
+  with_mail(() => {
+    sign_in("ann")
+    mark(1)
+    mark(3)
+    connect("b")
+    _ = ask("b", "USER ann")
+    (_, replies) = simulate(only: [], () => {
+      tasks.all(() => sign_off("ann"), () => send("b", "PASS {password_of("ann")}\r\nSTAT\r\n"))
+    })
+
+    expect replies == "{locked}\r\n" or replies == "{signed_in}\r\n+OK 1 6\r\n"
+    expect files_left() == ["2.eml"]
   })
 }
 

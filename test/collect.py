@@ -133,6 +133,16 @@ def a_replacement_with_the_same_name_size_and_time_is_a_new_message():
         assert path.read_bytes() == b"final\n"
 
 
+def a_file_name_need_not_be_utf8():
+    folder = add_translator("gil")
+    (folder / os.fsdecode(b"Gr\xfc\xdfe.eml")).write_bytes(b"hello\n")
+    client = sign_in("gil")
+    assert client.retr(1)[1] == [b"hello"]
+    client.dele(1)
+    client.quit()
+    assert os.listdir(folder) == []
+
+
 def a_huge_chapter_arrives_whole():
     choices = random.Random(1).choices
     lines = [bytes(choices(b"..ab \xff", k=size)) for size in range(2000)] * 100  # 200 MB
@@ -151,7 +161,11 @@ def a_crowded_mailbox_is_emptied():
     for number in range(1, count + 1):
         assert client.retr(number)[1] == [b"%05d" % number]
         client.dele(number)
-    client.quit()
+
+    # The lock is held until the last one has gone, so the next session finds none of them.
+    client.sock.sendall(b"QUIT\r\n")
+    assert sign_in_when_free("ed").stat() == (0, 0)
+    assert client.file.readline() == b"+OK goodbye\r\n"
     assert os.listdir(folder) == []
 
 
@@ -196,6 +210,7 @@ with server(PORT):
         a_second_server_shares_the_lock_and_an_idle_session_loses_it,
         a_file_is_offered_once_it_is_closed,
         a_replacement_with_the_same_name_size_and_time_is_a_new_message,
+        a_file_name_need_not_be_utf8,
         a_huge_chapter_arrives_whole,
         a_crowded_mailbox_is_emptied,
         many_translators_collect_at_once,
