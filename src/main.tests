@@ -824,6 +824,19 @@ test "whatever fails, unmarked mail stays whole, and a confirmed sign-off holds"
   })
 }
 
+test "whatever fails during a sign-off, a revision survives under some name" with scenarios {
+  with_mail(() => {
+    sign_in("ann")
+    mark(1)
+    revise_unseen("1.eml", "uno\r\n")
+    main_host().run_function(() => io.sync("data/mail/ann/1.eml"))
+    _ = simulate(() => send("ann", "QUIT\r\n"))
+    power_loss()
+    texts = files_left().filter_map(name => read_file("data/mail/ann/{name}"))
+    expect texts.sorted() == [".two\n", "three", "uno\r\n"]
+  })
+}
+
 // ## Whole sessions, against a plain model
 
 type Number = Int where 0 <= it <= 5
