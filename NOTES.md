@@ -19,8 +19,8 @@
 - Messages are numbered oldest first by modification time, then by file name. One that arrives
   during a session appears in the next.
 - A message whose last line has no line ending is given one, which counts toward its size.
-- Folders and symbolic links in a mailbox are ignored. A file that the server may not read is left
-  out and logged.
+- Folders, pipes and symbolic links in a mailbox are ignored. A file that the server may not read is
+  left out and logged.
 - RETR of a file that has changed or gone since sign-in gets -ERR. If the change only shows during the
   download, the connection is reset.
 - QUIT reads each marked file again before removing it. One that it can't read is kept, with -ERR,
@@ -33,6 +33,7 @@
 - A refused PASS closes the connection, unless it lacked a USER just before it. An unknown name and a
   wrong password get the same reply. After five wrong guesses, sign-ins are told to try again later.
 - An unknown command, or a line of over 512 bytes, gets -ERR and leaves the connection open.
-- A full server drops silent clients who haven't signed in, to make room for new ones.
+- A full server drops silent clients who haven't signed in, to make room for new ones. If there are
+  none, a new client gets -ERR and is disconnected.
 - A new mailbox is closed to users outside the server's group. Staff in that group can deliver to it
   if `set-password` ran with a umask such as 007.

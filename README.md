@@ -27,22 +27,42 @@ Then collect it with a mail program, or from another terminal:
 - **There's no encryption,** so passwords and chapters cross the network in the clear.
 
 ## What's proved
-- Mail is only removed when the last command that was read is QUIT, and the only messages picked for
-  removal are marked ones. A session starts with no marks, and marking a number marks no other.
-- A session's list of messages never changes. A number finds the same message in it until it's
-  marked, and the listing has just the unmarked ones, under those numbers.
-- Any text whose last line is ended is encoded so that a reader who follows the RFC gets all of it
-  back, changed only by CR LF line endings, however it's cut into chunks. The size that's counted for
-  it is the size that they get.
-- A sign-in only succeeds as the name whose password the library has just accepted, and a mailbox
-  only opens once its lock has been taken.
+The proofs stop at the libraries for files, connections, passwords and checksums.
+- **Removal.** Mail is only removed when the last line that was read says QUIT. The messages picked
+  are exactly those whose numbers were given to DELE since the last RSET in that session. A line is
+  only taken for QUIT, or for DELE with a number, if it says so, and a plain RSET is never missed.
+- **Numbers.** A session's list of messages never changes, and RETR only sends the message that has
+  had that number since sign-in.
+- **Totals.** STAT gives the count and total size of the unmarked messages, and LIST with a number
+  gives that message's size. The rows of a full LIST are the unmarked messages, once each and in
+  order. Writing those rows out as text is only tested.
+- **Whole chapters.** If a download finishes, and the file didn't change while it was read, a mail
+  program that follows the RFC gets all of the file from the bytes that were sent. It's changed only
+  by CR LF line endings, and by an ending for a last line that had none. If the file was the same at
+  sign-in, that's the size that was listed and that RETR announced.
+- **Signing in.** A mailbox only opens for the name whose password the library has just accepted, and
+  the hash that's looked up for a name is the one in its file. The folder is locked, exclusively,
+  before it's listed.
+
+## What's checked on every call
+Staff can change a file at any time, so each download and removal compares its inode, size,
+modification time and a 64-bit checksum of its text with those from sign-in. It's proved that no
+download is ended, and no file removed, until that check has passed. That the check notices a change
+is only tested. The checksum is xxHash, which catches accidents but not a file that's made to match.
+
+On a full disk a file can't be set aside before it's removed, so a revision that takes its name in
+the instant after the last check would be lost.
 
 ## What's only tested
-- That each line is read as the right command, calls the right function and gets the right reply.
-- Reading a file in chunks for the encoder, ending its last line, and finding a name's password hash.
-- That the lock keeps out a second session, and is freed however a session ends.
-- That QUIT does remove the marked files, and no others, even with crashes and a failing disk.
-- The built server with Python's POP3 client: a 200 MB chapter, 20,000 messages and 100 sessions.
-
-Each download and removal checks that the file is still the one that was listed, by its identity,
-size, modification time and a 64-bit checksum of its text.
+- That every valid command is accepted and gets the right reply, including generated sessions that
+  are compared with a plain model.
+- Which files count as messages (not links, pipes, folders, or hidden or unfinished files), and their
+  order.
+- That the files of a name's hash and mail are the right ones, that a wrong password is refused, and
+  that no reply tells an outsider about someone's account, mail or session. Timing isn't compared.
+- That the lock keeps out a second session until a sign-off is over, and is freed however one ends.
+- That the marked files do go, and that the others and any revisions stay, even with crashes and a
+  failing disk.
+- That a full server turns newcomers away or drops silent strangers, and never a translator.
+- The built server with Python's POP3 client: a 200 MB chapter, 20,000 messages, 100 sessions, a full
+  server, and replaced files on a real disk.
