@@ -4,6 +4,8 @@
 - Should staff be able to take back or revise a message by replacing its file? The spec only speaks
   of placing files. For now a replaced file counts as a new message, so it's never deleted unread.
   One with the same text, size, modification time and inode counts as the same message.
+- Should QUIT remove mail when the disk is too full to rename a file? For now it does, since that's
+  how to make room, though a revision that arrives in the instant before the removal could be lost.
 
 ## What must always hold
 1. My mail is only removed when I have marked it and then signed off with QUIT. A dropped

@@ -228,6 +228,13 @@ fn send_text(edit connection: Connection, opened: MessageFile) -> Transcript {
   // **Never passed off as whole.** It's only ended once it has turned out to be the listed one.
   claim before wire.Encoder.finish(_) { message_file.was_read_as(opened.message) }
 
+  // Until then only the encoder's output is sent, which can't look like an ending (`never_ends`).
+  claim before Transcript.send(transcript, _, bytes) {
+    wire.Encoder.finish returned _
+      or (last wire.Encoder.add(encoder, _) returned _
+        and encoder.output == transcript.sent + bytes)
+  }
+
   claim never uses files except [files.read]
   claim never uses network except [Transcript.send]
 

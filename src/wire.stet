@@ -170,6 +170,17 @@ pub proof fn arrives_whole(previous: u8, text: [u8]) {
   if text.size > 0 { arrives_whole(text[0], text[1..]) }
 }
 
+// Without the terminator, a mail program finds no end in it, wherever the download breaks off.
+pub proof fn never_ends(previous: u8, text: [u8], size: Int) {
+  require 0 <= size <= encoded(previous, text).size
+  claim client_reads(position_after(previous), encoded(previous, text)[..size]) is none
+
+  if text.size > 0 {
+    first_size = encoded(previous, text[..1]).size
+    if size >= first_size { never_ends(text[0], text[1..], size - first_size) }
+  }
+}
+
 // Line endings apart, nothing is added, lost or changed.
 pub proof fn only_line_endings_change(previous: u8, text: [u8]) {
   claim with_crlf(previous, text).filter(byte => byte != '\r') == text.filter(byte => byte != '\r')
