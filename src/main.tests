@@ -452,6 +452,34 @@ test "a file that's still being copied in isn't offered until it's closed" with 
   })
 }
 
+// The system only says whether a file is open for writing in the first of these.
+type Setup = servers_own_files | staffs_own_files | network_disk
+
+// Creates a file in ann's mailbox, and leaves it open.
+fn start_copy(setup: Setup, file_name: Str) -> io.File {
+  path: Path = "data/mail/ann/{file_name}"
+  copying = main_host().run_function(() => io.open_to_write(path))
+  match setup {
+    :servers_own_files => {}
+    :staffs_own_files => {
+      main_host().run_function(() => file_details.chown(path, 1001, none))
+      main_host().edit_disk(disk => { disk.user = 1000 })
+    }
+    :network_disk => main_host().edit_disk(disk => { disk.file_system = 0x6969 })  // NFS
+  }
+
+  copying
+}
+
+test "half a chapter isn't offered just because staff own its file" with scenarios {
+  with_server(() => {
+    copying = start_copy(:staffs_own_files, "1.eml")
+    main_host().run_function(() => copying.add("the first half, "))
+    sign_in("ann")
+    expect ask("ann", "STAT") == "+OK 0 0"
+  })
+}
+
 test "a new chapter waits for the next session, where the oldest comes first" with scenarios {
   with_mail(() => {
     sign_in("ann")
