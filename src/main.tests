@@ -480,6 +480,42 @@ test "half a chapter isn't offered just because staff own its file" with scenari
   })
 }
 
+// Does what a mail program does, and returns the replies to RETR.
+fn collect_all() -> List<Text> {
+  sign_in("ann")
+  var replies = List<Text>()
+  while ask("ann", "STAT") != "+OK 0 0" {
+    replies.push(send("ann", "RETR {replies.size + 1}\r\n"))
+    mark(replies.size)
+  }
+
+  sign_off("ann")
+  replies
+}
+
+type Seconds = Int where 0 <= it <= 55
+type Pauses = List<Seconds> where it.size <= 5
+
+test "a chapter arrives once and whole, whenever mail is collected during its copy" (pauses: Pauses)
+    with scenarios {
+  with_server(() => {
+    copying = start_copy(each(Setup.all), "1.eml")
+    var text = "", replies = List<Text>()
+    for seconds in pauses + [0] {
+      wait(seconds * 1s)
+      replies.append(collect_all())
+      piece = "Piece {text.size} of the chapter. "
+      main_host().run_function(() => copying.add(piece))
+      text.add(piece)
+    }
+
+    _ = take copying
+    wait(1m)
+    replies.append(collect_all())
+    expect replies == [plain_reply(text).utf8_lossy()]
+  })
+}
+
 test "a new chapter waits for the next session, where the oldest comes first" with scenarios {
   with_mail(() => {
     sign_in("ann")
