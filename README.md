@@ -20,8 +20,9 @@ Then collect it with a mail program, or from another terminal:
   data/accounts/NAME, and removing that file stops further sign-ins.
 - **Delivery.** Each file in data/mail/NAME is one message, with its headers, and with LF or CR LF
   line endings. Names that begin with a period are ignored, so copy a file in under such a name and
-  then rename it. A plain copy is held back until it's closed only on Linux, on a local disk, and
-  if the server's user owns the file or is root.
+  then rename it. A plain copy is held back until it's closed on Linux, on a local disk, if the
+  server's user owns the file or is root. Otherwise every file is held back until a minute after its
+  last write, so a plain copy that stalls for longer than that can be collected in part, and lost.
 - **Options.** `--data DIR` chooses another folder. `--idle-limit 30m` changes how long a client may
   stay silent or stop reading, which is ten minutes by default, the least that the RFC allows.
 - **There's no encryption,** so passwords and chapters cross the network in the clear.

@@ -452,13 +452,10 @@ test "a file that's still being copied in isn't offered until it's closed" with 
   })
 }
 
-// The system only says whether a file is open for writing in the first of these.
+// The system only says that a file is open for writing in the first of these.
 type Setup = servers_own_files | staffs_own_files | network_disk
 
-// Creates a file in ann's mailbox, and leaves it open.
-fn start_copy(setup: Setup, file_name: Str) -> io.File {
-  path: Path = "data/mail/ann/{file_name}"
-  copying = main_host().run_function(() => io.open_to_write(path))
+fn set_up(setup: Setup, path: Path) {
   match setup {
     :servers_own_files => {}
     :staffs_own_files => {
@@ -467,7 +464,13 @@ fn start_copy(setup: Setup, file_name: Str) -> io.File {
     }
     :network_disk => main_host().edit_disk(disk => { disk.file_system = 0x6969 })  // NFS
   }
+}
 
+// Creates a file in ann's mailbox, and leaves it open.
+fn start_copy(setup: Setup, file_name: Str) -> io.File {
+  path: Path = "data/mail/ann/{file_name}"
+  copying = main_host().run_function(() => io.open_to_write(path))
+  set_up(setup, path)
   copying
 }
 
@@ -513,6 +516,20 @@ test "a chapter arrives once and whole, whenever mail is collected during its co
     wait(1m)
     replies.append(collect_all())
     expect replies == [plain_reply(text).utf8_lossy()]
+  })
+}
+
+test "a file that staff own only waits if it was written within a minute" with scenarios {
+  with_server(() => {
+    (age, count) = each((24h, 1), (61s, 1), (59s, 0), (-59s, 0), (-24h, 1))
+    deliver("1.eml", "one\n")
+    main_host().run_function(() => {
+      time = system.FileTime.of(Clock.now() - age)
+      file_details.set_times("data/mail/ann/1.eml", time, time)
+    })
+
+    set_up(:staffs_own_files, "data/mail/ann/1.eml")
+    expect collect_all().size == count
   })
 }
 

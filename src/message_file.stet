@@ -11,6 +11,9 @@ import ./wire
 
 const max_chunk_size = 256 << 10
 
+// The longest that a copy is expected to pause between two writes.
+const max_copy_pause = 1m
+
 pub fn measure(folder: io.Folder, entry: io.Entry) -> Message {
   // **At the size that was listed.** It's the size at which all of the file's text will arrive.
   claim every text: List<u8> {
@@ -22,9 +25,9 @@ pub fn measure(folder: io.Folder, entry: io.Entry) -> Message {
   claim if succeeds { result.file == entry }
   claim never uses files except [files.read]
 
-  if folder.is_open_for_writing(entry.name) == true { fail folder.error(entry.name, :changed) }
-
   file = open_listed(folder, entry.name, entry.stat)
+  if may_be_unfinished(folder, entry) { fail file.error(:changed) }
+
   changed = file_details.metadata_of(file).changed
   var chunks = Chunks(file, entry.stat, expected: none), counter = wire.Counter()
   while chunks.advance() {
@@ -37,6 +40,13 @@ pub fn measure(folder: io.Folder, entry: io.Entry) -> Message {
   }
 
   Message { file: entry, size: counter.finish(), checksum: chunks.checksum.digest(), changed }
+}
+
+// The system can't tell who has a file open if it's another user's, or on a network disk. Then its
+// time is all there is to go by, and that may come from a clock that's a little ahead of ours.
+fn may_be_unfinished(folder: io.Folder, entry: io.Entry) -> Bool {
+  if folder.is_open_for_writing(entry.name) is some(is_open) { return is_open }
+  (Clock.now() - entry.stat.modified.moment()).abs() < max_copy_pause
 }
 
 // A listed message's open file.
