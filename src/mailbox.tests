@@ -41,3 +41,18 @@ test "a file that becomes something else during sign-in is left out" {
 
   expect find_message(folder, entry) is none
 }
+
+test "on a full disk, a file that staff open while it's being checked is kept" {
+  folder = io.Folder.open_to_edit("ann")
+  listed = measure(folder, folder.list()[0])
+  Fs.rename.answer_next(:failed(:full))
+  (_, revising) = simulate(only: [], () => {
+    tasks.all(
+      () => remove_unless_changed(folder, listed) catch _ {},
+      () => folder.open_to_write("1.eml"),
+    )
+  })
+
+  revising.add("a correction\n")
+  expect folder.exists("1.eml")
+}
