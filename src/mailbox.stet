@@ -153,6 +153,15 @@ fn remove_if_same(folder: io.Folder, name: Str, message: Message) -> Bool {
       }
   }
 
+  // Staff weren't known to have it open for writing, once all the reading was over.
+  claim before io.Folder.remove(_, removed) {
+    after message_file.open_checked(_, _, _) returned _ {
+      any io.Folder.is_open_for_writing(_, path) returned is_open {
+        path == removed and is_open != true
+      }
+    }
+  }
+
   claim never uses files except [files.read, io.Folder.remove]
 
   if folder.stat(name) != message.file.stat { return false }
