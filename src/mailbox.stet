@@ -166,16 +166,14 @@ fn remove_if_same(folder: io.Folder, name: Str, message: Message) -> Bool {
 
   if folder.stat(name) != message.file.stat { return false }
 
-  // What staff are about to write would be lost with the file.
-  if folder.is_open_for_writing(name) == true { fail folder.error(name, :busy) }
-
   // While it's open, no other file can be given its inode.
   _checked = message_file.open_checked(folder, name, message) catch e {
     if is_changed_by_staff(e) { return false }
     fail e
   }
 
-  // That read let other tasks run, and may have taken a while.
+  // That read may have taken a while, and what staff are about to write would go with the file.
+  if folder.is_open_for_writing(name) == true { fail folder.error(name, :busy) }
   if folder.stat(name) != message.file.stat { return false }
   folder.remove(name, durable: false)
   true
