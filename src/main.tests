@@ -918,6 +918,18 @@ test "whatever fails during a sign-off, a revision survives under some name" wit
   })
 }
 
+// ## Losing access
+
+test "whoever signed in with a stolen password is shut out once it's changed" with scenarios {
+  with_mail(() => {
+    expect try_sign_in("thief", "ann", password_of("ann")) == signed_in
+    expect try_password("ann", "a new secret") == 0
+    replies = send("thief", "RETR 1\r\nDELE 1\r\nQUIT\r\n")
+    expect not replies.contains("+OK")
+    expect files_left() == all_files
+  })
+}
+
 // ## Whole sessions, against a plain model
 
 type Number = Int where 0 <= it <= 5
