@@ -930,6 +930,59 @@ test "whoever signed in with a stolen password is shut out once it's changed" wi
   })
 }
 
+const account_changed = "-ERR can't confirm your account, sign in again\r\n"
+
+// A line of every kind, including those that aren't commands.
+fn any_line() -> Text {
+  each(
+    "STAT",
+    "LIST",
+    "LIST 2",
+    "RETR 2",
+    "DELE 2",
+    "NOOP",
+    "RSET",
+    "QUIT",
+    "USER ann",
+    "PASS guess",
+    "CAPA",
+    "",
+    "x".repeat(600),
+  )
+}
+
+type Revocation = new_password | removed | removed_and_added | damaged | unreadable
+
+fn revoke(revocation: Revocation) {
+  match revocation {
+    :new_password => expect try_password("ann", "a new secret") == 0
+    :removed => remove_file("data/accounts/ann")
+    :removed_and_added => {
+      remove_file("data/accounts/ann")
+      expect try_password("ann", "another ann's secret") == 0
+    }
+    :damaged => write_file("data/accounts/ann", "")
+    :unreadable => main_host().run_function(() => file_details.chmod("data/accounts/ann", 0))
+  }
+}
+
+test "once its password no longer counts, any line ends a session, and no other" with scenarios {
+  with_mail(() => {
+    sign_in("ann")
+    sign_in("bo")
+    mark(1)
+    revoke(each(Revocation.all))
+    reply = write_bytes("ann", "{any_line()}\r\nQUIT\r\n", 5s)
+    expect reply.bytes().utf8_lossy() == account_changed
+    expect reply.is_closed()
+    expect files_left() == all_files
+    expect ask("bo", "STAT") == "+OK 1 8"
+
+    expect try_password("ann", "a third secret") == 0
+    expect try_sign_in("b", "ann", "a third secret") == signed_in
+  })
+}
+
 // ## Whole sessions, against a plain model
 
 type Number = Int where 0 <= it <= 5
