@@ -14,7 +14,7 @@
 3. A message keeps its number for my whole session, whatever I mark and whatever arrives.
 4. A chapter arrives whole, at the size that was listed, even if its lines begin with a period.
    If it can't, my mail program is never told that it did.
-5. Nobody gets into my mailbox without my password.
+5. Nobody gets into my mailbox without my password, or can go on using it once I've changed that.
 6. My mailbox has one session at a time, and is free again however that session ends.
 
 ## Other rules
@@ -34,6 +34,9 @@
 - A password has at least 8 characters and at most 240 bytes, and can't be one of the most common.
 - A refused PASS closes the connection, unless it lacked a USER just before it. An unknown name and a
   wrong password get the same reply. After five wrong guesses, sign-ins are told to try again later.
+- If `set-password` is run for an open session's account, or its file goes or can't be read, the
+  session's next line gets -ERR and the connection is closed. Until then, or the idle limit, it keeps
+  the lock, and a download that has begun goes on.
 - An unknown command, or a line of over 512 bytes, gets -ERR and leaves the connection open.
 - A full server drops silent clients who haven't signed in, to make room for new ones. If there are
   none, a new client gets -ERR and is disconnected.

@@ -17,7 +17,8 @@ Then collect it with a mail program, or from another terminal:
 
 - **Accounts.** `set-password` adds a translator or changes their password, even while the server
   runs. On a terminal it asks for the password. Run it as the server's user. The hash is kept in
-  data/accounts/NAME, and removing that file stops further sign-ins.
+  data/accounts/NAME, and removing that file closes the account. Either change ends an open session
+  at its next line, and nothing that it marked is removed.
 - **Delivery.** Each file in data/mail/NAME is one message, with its headers, and with LF or CR LF
   line endings. Names that begin with a period are ignored, so copy a file in under such a name and
   then rename it. A plain copy is held back until it's closed on Linux, on a local disk, if the
@@ -44,6 +45,8 @@ The proofs stop at the libraries for files, connections, passwords and checksums
 - **Signing in.** A mailbox only opens for the name whose password the library has just accepted, and
   the hash that's looked up for a name is the one in its file. The folder is locked, exclusively,
   before it's listed.
+- **Losing access.** A signed-in command is only carried out, QUIT included, if the account's file was
+  read after it arrived, and still held the hash that the session began with.
 
 ## What's checked on every call
 Staff can change a file at any time, so each download and removal compares its inode, size,

@@ -1,5 +1,5 @@
 // Translators' names and passwords. An account is the file accounts/NAME in the data folder, which
-// holds the password's hash. It's read at each sign-in, so a change needs no restart.
+// holds the password's hash. It's read each time it's needed, so a change needs no restart.
 import io
 import net
 import server/account
@@ -27,8 +27,20 @@ pub fn save(data: Path, name: Name, password_hash: Str) {
   io.save_private(account_file(data, name), password_hash)
 }
 
-// Someone who has given the right password. Only `sign_in` makes one.
-pub type Translator { pub readonly name: Name }
+// Someone who has given the password that has this hash. Only `sign_in` makes one.
+pub type Translator { pub readonly name: Name, password_hash: Text }
+
+// Whether the password that they gave is still their account's. It's false if that can't be read.
+pub fn Translator.has_access(self, data: Path) -> Bool {
+  claim if result {
+    last find_account(_, name) returned some((_, saved, _))
+      and name == @name
+      and saved == @password_hash
+  }
+
+  (_, saved, _) = (find_account(data, @name) catch _ { none }) else return false
+  saved == @password_hash
+}
 
 pub type SignInError = wrong | try_later
 
@@ -39,10 +51,13 @@ pub fn sign_in(data: Path, socket: net.Conn, given_name: Str, password: [u8]) ->
     last account.authenticate_conn returned :known(caller) and caller.caller_id == result.name
   }
 
+  found = find_account(data, given_name) catch _ { fail SignInError.try_later }
   attempt = credentials.wrap_password(given_name, password)
-  match account.authenticate_conn(socket, attempt, name => find_account(data, name)) {
+  match account.authenticate_conn(socket, attempt, _ => found) {
     :known(caller) => {
-      Translator { name: Name.of(caller.caller_id) else panic("find_account returns valid names") }
+      name = Name.of(caller.caller_id) else panic("find_account returns valid names")
+      (_, password_hash, _) = found else panic("an unknown name is never accepted")
+      Translator { name, password_hash }
     }
     :unknown | :bad | :bad_with_reason(_) | :expired => fail SignInError.wrong
     :down | :failed(_) => fail SignInError.try_later
@@ -64,7 +79,7 @@ fn find_account(data: Path, given_name: Str) -> (Text, Text, Int)? {
   password_hash = io.read_text(account_file(data, name)) catch e {
     if e.reason is :missing { return none }
     Log.line("can't read an account: {e}")
-    fail e.error()
+    fail e
   }
 
   (name, password_hash, 0)

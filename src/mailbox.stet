@@ -19,7 +19,12 @@ fn folder_of(data: Path, name: Name) -> Path { "{data}/mail/{name}" }
 
 // An open mailbox. The system holds the lock for as long as this value lives, so no way of ending
 // a session can leave it behind, and it keeps out a second server on the same data too.
-pub type Mailbox { pub readonly folder: io.Folder, lock: io.Lock, pub readonly listing: Listing }
+pub type Mailbox {
+  pub readonly owner: Translator,
+  pub readonly folder: io.Folder,
+  lock: io.Lock,
+  pub readonly listing: Listing,
+}
 
 pub data InUse {}
 
@@ -44,7 +49,7 @@ pub fn open(data: Path, owner: Translator) -> Mailbox {
   lock = folder.lock(0s) catch io.Error { reason: :busy, .. } { fail InUse {} }
   var messages = folder.list().filter_map(entry => find_message(folder, entry))
   messages.sort_by(message => message.file.stat.modified)
-  Mailbox { folder, lock, listing: Listing(messages) }
+  Mailbox { owner, folder, lock, listing: Listing(messages) }
 }
 
 // Returns none for what isn't a message, or isn't one yet. Not every system can tell that a file is

@@ -2,7 +2,7 @@
 import io
 import net
 import server/listener { Connection }
-import ./accounts { SignInError }
+import ./accounts { SignInError, Translator }
 import ./listing { Listing, Message, Row }
 import ./mailbox { InUse, Mailbox }
 import ./message_file { MessageFile }
@@ -48,7 +48,7 @@ pub fn run(edit connection: Connection, data: Path) {
   var inbox = sign_in(edit connection, data) else return
   connection.evict_when_full = :never
   reply(edit connection, "+OK signed in")
-  answer_until_quit(edit connection, edit inbox)
+  answer_until_quit(edit connection, edit inbox, data)
 
   // If earlier replies are still held back and can't be sent, the translator keeps their mail.
   connection.flush()
@@ -65,7 +65,7 @@ pub fn run(edit connection: Connection, data: Path) {
 fn sign_in(edit connection: Connection, data: Path) -> Mailbox? {
   var given_name: Text? = none
   loop {
-    command = next_command(edit connection)
+    command = next_command(edit connection, data, none)
     previous_name = given_name.take()  // PASS has to be the next command after USER.
     match command {
       :user(name) => {
@@ -107,7 +107,7 @@ fn open_mailbox(edit connection: Connection, data: Path, name: Str, password: [u
 }
 
 // RFC 1939's TRANSACTION state. It returns only for QUIT, and fails if the session ends otherwise.
-fn answer_until_quit(edit connection: Connection, edit inbox: Mailbox) {
+fn answer_until_quit(edit connection: Connection, edit inbox: Mailbox, data: Path) {
   proved require inbox.listing.marks.is_empty()
 
   // **Numbers hold steady.**
@@ -124,10 +124,14 @@ fn answer_until_quit(edit connection: Connection, edit inbox: Mailbox) {
 
   claim if succeeds { send_message never failed }
 
+  // **Access can be taken away.** No command counts, not even QUIT, until it's been confirmed.
+  claim before answer(_, _, _) { is_confirmed(old inbox.owner) }
+  claim if succeeds { is_confirmed(old inbox.owner) }
+
   loop {
     invariant has_asked_marks(inbox.listing)
 
-    command = next_command(edit connection)
+    command = next_command(edit connection, data, inbox.owner)
     if command is :quit { return }
     answer(edit connection, edit inbox, command)
   }
@@ -175,6 +179,13 @@ fn answer(edit connection: Connection, edit inbox: Mailbox, command: Command) {
     :noop => reply(edit connection, "+OK")
     :quit => {}  // Its reply has to wait for the sign-off.
     :user(_) | :pass(_) => reply(edit connection, "-ERR already signed in")
+  }
+}
+
+// Whether the translator has been found to have access since the last line was read.
+spec fn is_confirmed(translator: Translator) -> Bool {
+  after Connection.read_line(_, _) returned _ {
+    any Translator.has_access(checked, _) returned true { checked == translator }
   }
 }
 
@@ -277,7 +288,7 @@ pub fn send_goodbye(socket: net.Conn, reason: listener.EndReason) {
 
 // Refuses each line that isn't a command, but stays connected, since mail programs try out
 // extensions such as CAPA and do without those that are refused.
-fn next_command(edit connection: Connection) -> Command {
+fn next_command(edit connection: Connection, data: Path, signed_in: Translator?) -> Command {
   // The command is the first line that is one, so none is skipped or made up.
   claim if succeeds {
     last Connection.read_line(_, _) returned line and protocol.parse(line) == result
@@ -291,13 +302,27 @@ fn next_command(edit connection: Connection) -> Command {
     connection.mark_idle()
     line = connection.read_line(protocol.max_line_size) catch :too_long {
       connection.skip_line()
+      confirm_access(edit connection, data, signed_in)
       reply(edit connection, "-ERR that line is too long")
       continue
     }
 
+    confirm_access(edit connection, data, signed_in)
     if protocol.parse(line) is some(command) { return command }
     reply(edit connection, "-ERR unknown command or wrong arguments")
   }
+}
+
+// Ends the session if its password no longer counts. Even a line that's refused has to come through
+// here, or someone who has lost access could keep the mailbox locked by sending those.
+fn confirm_access(edit connection: Connection, data: Path, signed_in: Translator?) {
+  translator = signed_in else return
+  if translator.has_access(data) { return }
+
+  reply(edit connection, "-ERR can't confirm your account, sign in again")
+  connection.flush()
+  connection.mark_idle()
+  fail listener.EndReason.closed
 }
 
 fn reply(edit connection: Connection, line: Str) { connection.send("{line}\r\n") }
