@@ -56,3 +56,15 @@ test "on a full disk, a file that staff open while it's being checked is kept" {
   revising.add("a correction\n")
   expect folder.exists("1.eml")
 }
+
+test "a revision that was left set aside isn't replaced by the next file that's removed" {
+  folder = io.Folder.open_to_edit("ann")
+  first = measure(folder, folder.list()[0])
+  folder.save("1.eml", "revised\n")
+  FileControl.rename_new_in.answer_next(:failed(:other))
+  expect remove_unless_changed(folder, first) fails _
+
+  folder.save("1.eml", "another\n")
+  remove_unless_changed(folder, measure(folder, folder.list()[0]))
+  expect folder.list_names().map(name => folder.read_text(name)) == ["revised\n"]
+}
