@@ -6,6 +6,14 @@
   One with the same text, size, modification time and inode counts as the same message.
 - Should QUIT remove mail when the disk is too full to rename a file? For now it does, since that's
   how to make room, though a revision that arrives in the instant before the removal could be lost.
+- Can staff be required to copy a file in under a hidden name, and then rename it? Where the system
+  can't say who has a file open (see README.md), every new file waits a minute for now. Even so, a
+  plain copy that stalls for longer can be collected in part and removed, and QUIT removes a marked
+  file that staff have opened but not yet written to. A longer wait would delay all mail.
+- Should a client have a time limit for signing in? For now it has none, so strangers who send a line
+  every few seconds can fill the server. One Internet address only gets half of its places.
+- Will the mail be on a network disk, or shared by Samba or NFS? For now a file that's slow to open
+  holds up every session. One that another program has leased, and doesn't give up, does so for 45 s.
 
 ## What must always hold
 1. My mail is only removed when I have marked it and then signed off with QUIT. A dropped
@@ -19,7 +27,7 @@
 
 ## Other rules
 - Messages are numbered oldest first by modification time, then by file name. One that arrives
-  during a session appears in the next.
+  during a session appears in the next, unless it's still held back as unfinished.
 - A message whose last line has no line ending is given one, which counts toward its size.
 - Folders, pipes and symbolic links in a mailbox are ignored. A file that the server may not read is
   left out and logged.

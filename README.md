@@ -53,6 +53,8 @@ Staff can change a file at any time, so each download and removal compares its i
 modification time and a 64-bit checksum of its text with those from sign-in. It's proved that no
 download is ended, and no file removed, until that check has passed. That the check notices a change
 is only tested. The checksum is xxHash, which catches accidents but not a file that's made to match.
+It's also proved that a file is only removed if the system didn't then report it open for writing.
+Where the system can't tell, one that staff have opened but not yet written to is removed.
 
 On a full disk a file can't be set aside before it's removed, so a revision that takes its name in
 the instant after the last check would be lost.
@@ -61,9 +63,10 @@ the instant after the last check would be lost.
 - That every valid command is accepted and gets the right reply, including generated sessions that
   are compared with a plain model.
 - Which files count as messages (not links, pipes, folders, or hidden or unfinished files), and their
-  order.
+  order. That includes collecting mail during a slow copy, whoever owns the file.
 - That the files of a name's hash and mail are the right ones, that a wrong password is refused, and
   that no reply tells an outsider about someone's account, mail or session. Timing isn't compared.
+- That a session which has lost access is closed by any line, even one that isn't a command.
 - That the lock keeps out a second session until a sign-off is over, and is freed however one ends.
 - That the marked files do go, and that the others and any revisions stay, even with crashes and a
   failing disk.
