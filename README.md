@@ -17,8 +17,8 @@ Then collect it with a mail program, or from another terminal:
 
 - **Accounts.** `set-password` adds a translator or changes their password, even while the server
   runs. On a terminal it asks for the password. Run it as the server's user. The hash is kept in
-  data/accounts/NAME, and removing that file closes the account. Either change ends an open session
-  at its next line, and nothing that it marked is removed.
+  data/accounts/NAME, and removing that file closes the account. A new password or a closed account
+  ends an open session at its next line, and nothing that it marked is removed.
 - **Delivery.** Each file in data/mail/NAME is one message, with its headers, and with LF or CR LF
   line endings. Names that begin with a period are ignored, so copy a file in under such a name and
   then rename it. A plain copy is held back until it's closed on Linux, on a local disk, if the
