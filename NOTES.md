@@ -1,15 +1,8 @@
 # Notes
 
 ## Open questions
-- Should staff be able to take back or revise a message by replacing its file? The spec only speaks
-  of placing files. For now a replaced file counts as a new message, so it's never deleted unread.
-  One with the same text, size, modification time and inode counts as the same message.
-- Should QUIT remove mail when the disk is too full to rename a file? For now it does, since that's
-  how to make room, though a revision that arrives in the instant before the removal could be lost.
-- Can staff be required to copy a file in under a hidden name, and then rename it? Where the system
-  can't say who has a file open (see README.md), every new file waits a minute for now. Even so, a
-  plain copy that stalls for longer can be collected in part and removed, and QUIT removes a marked
-  file that staff have opened but not yet written to. A longer wait would delay all mail.
+- Should sign-in refuse a mailbox that's a link to another folder inside data/mail? For now it follows
+  that one kind of link, so a link from ann to bo gives ann his mail.
 - Should a client have a time limit for signing in? For now it has none, so strangers who send a line
   every few seconds can fill the server. One Internet address only gets half of its places.
 - Will the mail be on a network disk, or shared by Samba or NFS? For now a file that's slow to open
@@ -28,6 +21,8 @@
 ## Other rules
 - Messages are numbered oldest first by modification time, then by file name. One that arrives
   during a session appears in the next, unless it's still held back as unfinished.
+- A replaced file is a new message, and removing a file takes it back. One with the same text, size,
+  modification time and inode is the same message.
 - A message whose last line has no line ending is given one, which counts toward its size.
 - Folders, pipes and symbolic links in a mailbox are ignored. A file that the server may not read is
   left out and logged.
@@ -35,6 +30,7 @@
   download, the connection is reset.
 - QUIT reads each marked file again before removing it. One that it can't read is kept, with -ERR,
   and so is one that the system says is open for writing.
+- QUIT removes marked mail even on a full disk, since that's how to make room.
 - A QUIT that crashes or fails partway may leave some messages that were marked, or their revisions.
   They're still offered, though their files may be named set-aside-… from then on.
 - A name has 1 to 40 ASCII letters, digits or any of `. _ - @`, and can't begin with a period. Its
@@ -43,8 +39,8 @@
 - A refused PASS closes the connection, unless it lacked a USER just before it. An unknown name and a
   wrong password get the same reply. After five wrong guesses, sign-ins are told to try again later.
 - If `set-password` is run for an open session's account, or its file goes or can't be read, the
-  session's next line gets -ERR and the connection is closed. Until then, or the idle limit, it keeps
-  the lock, and a download that has begun goes on.
+  session's next line gets -ERR and the connection is closed. A silent one keeps the lock until the
+  idle limit, and a download that has begun goes on.
 - An unknown command, or a line of over 512 bytes, gets -ERR and leaves the connection open.
 - A full server drops silent clients who haven't signed in, to make room for new ones. If there are
   none, a new client gets -ERR and is disconnected.

@@ -18,12 +18,16 @@ Then collect it with a mail program, or from another terminal:
 - **Accounts.** `set-password` adds a translator or changes their password, even while the server
   runs. On a terminal it asks for the password. Run it as the server's user. The hash is kept in
   data/accounts/NAME, and removing that file closes the account. A new password or a closed account
-  ends an open session at its next line, and nothing that it marked is removed.
+  ends an open session at its next line, and nothing that it marked is removed. If it stays silent,
+  it keeps the lock until the idle limit.
 - **Delivery.** Each file in data/mail/NAME is one message, with its headers, and with LF or CR LF
-  line endings. Names that begin with a period are ignored, so copy a file in under such a name and
-  then rename it. A plain copy is held back until it's closed on Linux, on a local disk, if the
-  server's user owns the file or is root. Otherwise every file is held back until a minute after its
-  last write, so a plain copy that stalls for longer than that can be collected in part, and lost.
+  line endings. Names that begin with a period are ignored. **Staff have to copy a file in under
+  such a name and then rename it,** for a revision too. If they forget, a plain copy is held back
+  until it's closed on Linux, on a local disk, if the server's user owns the file or is root.
+  Otherwise every file is held back until a minute after its last write, so a plain copy that stalls
+  for longer than that can be collected in part, and lost.
+- **A mailbox can't be a link** to another place. `set-password` refuses any link, and nobody can
+  sign in to one that leads out of data/mail.
 - **Options.** `--data DIR` chooses another folder. `--idle-limit 30m` changes how long a client may
   stay silent or stop reading, which is ten minutes by default, the least that the RFC allows.
 - **There's no encryption,** so passwords and chapters cross the network in the clear.
