@@ -4,52 +4,13 @@
 This covers what a simulation can't: real sockets, locks, password hashes and sizes.
 """
 import concurrent.futures
-import contextlib
 import os
 import pathlib
 import poplib
 import random
-import subprocess
 import time
 
-PROGRAM = os.environ["PROGRAM"]
-PORT = int(os.environ["PORT"])
-PASSWORD = "quill and ink"
-
-
-@contextlib.contextmanager
-def server(port, *options, max_open_files=None):
-    command = [PROGRAM, "serve", "--listen", f"127.0.0.1:{port}", *options]
-    if max_open_files:
-        command = ["sh", "-c", f'ulimit -n {max_open_files} && exec "$@"', "sh", *command]
-    with subprocess.Popen(command, stdout=subprocess.PIPE) as process:
-        try:
-            assert process.stdout.readline().startswith(b"listening on")
-            yield process
-        finally:
-            process.terminate()
-        assert process.wait(20) == 0
-
-
-def add_translator(name):
-    subprocess.run([PROGRAM, "set-password", name], input=PASSWORD, text=True, check=True,
-                   stdout=subprocess.DEVNULL)
-    return pathlib.Path("data/mail", name)
-
-
-def sign_in(name, port=PORT, password=PASSWORD):
-    client = poplib.POP3("127.0.0.1", port, timeout=60)
-    client.user(name)
-    client.pass_(password)
-    return client
-
-
-def refusal(*arguments, **options):
-    try:
-        sign_in(*arguments, **options)
-    except poplib.error_proto as error:
-        return error.args[0]
-    raise AssertionError("the sign-in wasn't refused")
+from helpers import PORT, add_translator, refusal, run_checks, server, sign_in
 
 
 def sign_in_when_free(name):
@@ -204,18 +165,14 @@ def a_full_server_can_still_serve_everyone_that_it_let_in():
             client.quit()
 
 
-with server(PORT):
-    for check in [
-        a_chapter_arrives_whole_and_goes_on_quit,
-        a_second_server_shares_the_lock_and_an_idle_session_loses_it,
-        a_file_is_offered_once_it_is_closed,
-        a_replacement_with_the_same_name_size_and_time_is_a_new_message,
-        a_file_name_need_not_be_utf8,
-        a_huge_chapter_arrives_whole,
-        a_crowded_mailbox_is_emptied,
-        many_translators_collect_at_once,
-        a_full_server_can_still_serve_everyone_that_it_let_in,
-    ]:
-        start = time.monotonic()
-        check()
-        print(f"{check.__name__}: {time.monotonic() - start:.1f} s")
+run_checks(
+    a_chapter_arrives_whole_and_goes_on_quit,
+    a_second_server_shares_the_lock_and_an_idle_session_loses_it,
+    a_file_is_offered_once_it_is_closed,
+    a_replacement_with_the_same_name_size_and_time_is_a_new_message,
+    a_file_name_need_not_be_utf8,
+    a_huge_chapter_arrives_whole,
+    a_crowded_mailbox_is_emptied,
+    many_translators_collect_at_once,
+    a_full_server_can_still_serve_everyone_that_it_let_in,
+)

@@ -1,0 +1,54 @@
+"""What the scripts share: starting the built server, and signing in to it."""
+import contextlib
+import os
+import pathlib
+import poplib
+import subprocess
+import time
+
+PROGRAM = os.environ["PROGRAM"]
+PORT = int(os.environ["PORT"])
+PASSWORD = "quill and ink"
+
+
+@contextlib.contextmanager
+def server(port, *options, max_open_files=None):
+    command = [PROGRAM, "serve", "--listen", f"127.0.0.1:{port}", *options]
+    if max_open_files:
+        command = ["sh", "-c", f'ulimit -n {max_open_files} && exec "$@"', "sh", *command]
+    with subprocess.Popen(command, stdout=subprocess.PIPE) as process:
+        try:
+            assert process.stdout.readline().startswith(b"listening on")
+            yield process
+        finally:
+            process.terminate()
+        assert process.wait(20) == 0
+
+
+def add_translator(name):
+    subprocess.run([PROGRAM, "set-password", name], input=PASSWORD, text=True, check=True,
+                   stdout=subprocess.DEVNULL)
+    return pathlib.Path("data/mail", name)
+
+
+def sign_in(name, port=PORT, password=PASSWORD):
+    client = poplib.POP3("127.0.0.1", port, timeout=60)
+    client.user(name)
+    client.pass_(password)
+    return client
+
+
+def refusal(*arguments, **options):
+    try:
+        sign_in(*arguments, **options)
+    except poplib.error_proto as error:
+        return error.args[0]
+    raise AssertionError("the sign-in wasn't refused")
+
+
+def run_checks(*checks):
+    with server(PORT):
+        for check in checks:
+            start = time.monotonic()
+            check()
+            print(f"{check.__name__}: {time.monotonic() - start:.1f} s")
