@@ -31,8 +31,12 @@ def add_translator(name):
     return pathlib.Path("data/mail", name)
 
 
+def connect(port=PORT):
+    return poplib.POP3("127.0.0.1", port, timeout=60)
+
+
 def sign_in(name, port=PORT, password=PASSWORD):
-    client = poplib.POP3("127.0.0.1", port, timeout=60)
+    client = connect(port)
     client.user(name)
     client.pass_(password)
     return client
