@@ -5,8 +5,8 @@
   that one kind of link, so a link from ann to bo gives ann his mail.
 - Should a client have a time limit for signing in? For now it has none, so strangers who send a line
   every few seconds can fill the server. One Internet address only gets half of its places.
-- Will the mail be on a network disk, or shared by Samba or NFS? For now a file that's slow to open
-  holds up every session. One that another program has leased, and doesn't give up, does so for 45 s.
+- Will the server itself reach the mail over a network? A leased file holds up only its owner, but for
+  now a disk that stops answering holds up every session.
 
 ## What must always hold
 1. My mail is only removed when I have marked it and then signed off with QUIT. A dropped
@@ -17,6 +17,7 @@
    If it can't, my mail program is never told that it did.
 5. Nobody gets into my mailbox without my password, or can go on using it once I've changed that.
 6. My mailbox has one session at a time, and is free again however that session ends.
+7. Someone else's held file never holds up my session.
 
 ## Other rules
 - Messages are numbered oldest first by modification time, then by file name. One that arrives
@@ -28,6 +29,9 @@
   left out and logged.
 - RETR of a file that has changed or gone since sign-in gets -ERR. If the change only shows during the
   download, the connection is reset.
+- A sign-in, RETR or QUIT that needs a file which another program has leased waits for it, and then
+  gets its usual answer. The mailbox stays locked meanwhile, even if the client has gone. Linux takes
+  a lease away after 45 s by default, and a file that's still held after a minute counts as a failure.
 - QUIT reads each marked file again before removing it. One that it can't read is kept, with -ERR,
   and so is one that the system says is open for writing.
 - QUIT removes marked mail even on a full disk, since that's how to make room.

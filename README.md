@@ -74,6 +74,8 @@ the instant after the last check would be lost.
 - That the lock keeps out a second session until a sign-off is over, and is freed however one ends.
 - That the marked files do go, and that the others and any revisions stay, even with crashes and a
   failing disk.
+- That a real lease on a message or an account's file delays only its owner, at each step of a
+  session, and changes no reply. The compiler checks that messages are opened by the code that waits.
 - That a full server turns newcomers away or drops silent strangers, and never a translator.
 - The built server with Python's POP3 client: a 200 MB chapter, 20,000 messages, 100 sessions, a full
   server, and replaced files on a real disk.

@@ -4,6 +4,7 @@ import codec
 import io
 import tasks
 import ./accounts { Name, Translator }
+import ./leases
 import ./listing { Listing, Message }
 import ./message_file { MessageFile, measure }
 
@@ -125,6 +126,10 @@ fn remove_unless_changed(folder: io.Folder, message: Message) {
     from == message.file.name and to.starts_with("set-aside-")
   }
 
+  // A durable rename opens the file, so a lease would stop every session. `sign_off` syncs later.
+  claim before io.Folder.rename(_, _, _, durable) { not durable }
+  claim before io.Folder.rename_new(_, _, _, durable) { not durable }
+
   claim never uses files except [remove_if_same, io.Folder.rename, io.Folder.rename_new]
 
   name = message.file.name
@@ -141,11 +146,11 @@ fn remove_unless_changed(folder: io.Folder, message: Message) {
   }
 
   is_removed = remove_if_same(folder, aside, message) catch e {
-    folder.rename_new(aside, name)
+    folder.rename_new(aside, name, durable: false)
     fail e
   }
 
-  if not is_removed { folder.rename_new(aside, name) }
+  if not is_removed { folder.rename_new(aside, name, durable: false) }
 }
 
 fn remove_if_same(folder: io.Folder, name: Str, message: Message) -> Bool {
@@ -178,7 +183,7 @@ fn remove_if_same(folder: io.Folder, name: Str, message: Message) -> Bool {
   }
 
   // That read may have taken a while, and what staff are about to write would go with the file.
-  if folder.is_open_for_writing(name) == true { fail folder.error(name, :busy) }
+  if leases.is_open_for_writing(folder, name) == true { fail folder.error(name, :busy) }
   if folder.stat(name) != message.file.stat { return false }
   folder.remove(name, durable: false)
   true

@@ -6,6 +6,7 @@
 import file_details
 import io
 import xxh
+import ./leases
 import ./listing { Message }
 import ./wire
 
@@ -45,7 +46,7 @@ pub fn measure(folder: io.Folder, entry: io.Entry) -> Message {
 // The system can't tell who has a file open if it's another user's, or on a network disk. Then its
 // time is all there is to go by, and that may come from a clock that's a little ahead of ours.
 fn may_be_unfinished(folder: io.Folder, entry: io.Entry) -> Bool {
-  if folder.is_open_for_writing(entry.name) is some(is_open) { return is_open }
+  if leases.is_open_for_writing(folder, entry.name) is some(is_open) { return is_open }
   (Clock.now() - entry.stat.modified.moment()).abs() < max_copy_pause
 }
 
@@ -71,7 +72,7 @@ pub fn open_to_send(folder: io.Folder, message: Message) -> MessageFile {
 }
 
 fn open_listed(folder: io.Folder, name: Str, listed: io.Stat) -> io.File {
-  file = folder.open(name)
+  file = leases.open(folder, name)
   if file.stat() != listed { fail file.error(:changed) }
   file
 }

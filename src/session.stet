@@ -3,6 +3,7 @@ import io
 import net
 import server/listener { Connection }
 import ./accounts { SignInError, Translator }
+import ./leases
 import ./listing { Listing, Message, Row }
 import ./mailbox { InUse, Mailbox }
 import ./message_file { MessageFile }
@@ -43,6 +44,10 @@ pub fn run(edit connection: Connection, data: Path) {
 
   claim answer_until_quit.calls.size <= 1
   claim never uses files except [files.read, mailbox.open, Mailbox.sign_off]
+
+  // **A held file only holds up its owner.** No message is opened in a way that stops the others.
+  claim never uses io.Folder.open except [leases.open]
+  claim never uses io.Folder.is_open_for_writing except [leases.is_open_for_writing]
 
   reply(edit connection, "+OK mail drop ready")
   var inbox = sign_in(edit connection, data) else return

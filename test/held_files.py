@@ -144,7 +144,8 @@ def a_lease_does_not_hold_up_a_shutdown_or_cost_a_message():
         client = sign_in("gil", PORT + 1)
         client.dele(1)
         send(client, "QUIT", leases.enter_context(leased(folder / "1.eml")))
-    assert b"+OK" not in client.file.read()
+    with contextlib.suppress(ConnectionResetError):
+        raise AssertionError(f"the connection wasn't reset: {client.file.read()}")
     assert os.listdir(folder) == ["1.eml"]
 
 
