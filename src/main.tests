@@ -347,6 +347,33 @@ test "a full server drops a silent client who hasn't signed in, to make room" wi
   })
 }
 
+// ## The minute for signing in
+
+// Sends the text every two seconds until the server hangs up, and returns how long that took.
+fn keep_sending(client: Str, text: Str, usual_reply: Str) -> Duration {
+  connect(client)
+  greeted = Clock.monotonic()
+  while Clock.monotonic() - greeted < 2m {
+    reply = write_bytes_until(client, text, 2s, so_far => so_far.is_closed())
+    expect reply.bytes() == usual_reply or (reply.is_closed() and reply.bytes().is_empty())
+    if reply.is_closed() { break }
+  }
+
+  Clock.monotonic() - greeted
+}
+
+test "strangers who keep talking are dropped after a minute" with scenarios {
+  with_server(() => {
+    strangers = [
+      ("XTND\r\n", "-ERR unknown command or wrong arguments\r\n"),
+      ("USER ann\r\n", "+OK now send PASS\r\n"),
+      ("x", ""),
+    ]
+    stays = tasks.map(strangers, ((text, usual_reply)) => keep_sending(text, text, usual_reply))
+    for stay in stays { expect 59s < stay < 61s }
+  })
+}
+
 // ## Listing
 
 fn deliver(file_name: Str, text: [u8]) { write_file("data/mail/ann/{file_name}", text) }
