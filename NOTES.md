@@ -3,8 +3,6 @@
 ## Open questions
 - Should sign-in refuse a mailbox that's a link to another folder inside data/mail? For now it follows
   that one kind of link, so a link from ann to bo gives ann his mail.
-- Should a client have a time limit for signing in? For now it has none, so strangers who send a line
-  every few seconds can fill the server. One Internet address only gets half of its places.
 - Will the server itself reach the mail over a network? A leased file holds up only its owner, but for
   now a disk that stops answering holds up every session.
 
@@ -18,6 +16,8 @@
 5. Nobody gets into my mailbox without my password, or can go on using it once I've changed that.
 6. My mailbox has one session at a time, and is free again however that session ends.
 7. Someone else's held file never holds up my session.
+8. A client that doesn't sign in loses its place after a minute, and I never lose mine that way once
+   I've signed in.
 
 ## Other rules
 - Messages are numbered oldest first by modification time, then by file name. One that arrives
@@ -42,6 +42,9 @@
 - A password has at least 8 characters and at most 240 bytes, and can't be one of the most common.
 - A refused PASS closes the connection, unless it lacked a USER just before it. An unknown name and a
   wrong password get the same reply. After five wrong guesses, sign-ins are told to try again later.
+- A PASS that arrives within the minute is answered, however long the check or the listing takes. One
+  that's queued behind replies which its client isn't reading only counts once the server gets to it.
+  A refusal that can't be sent by the end of the minute, or a second after the check, is dropped.
 - If `set-password` is run for an open session's account, or its file goes or can't be read, the
   session's next line gets -ERR and the connection is closed. A silent one keeps the lock until the
   idle limit, and a download that has begun goes on.

@@ -30,6 +30,10 @@ Then collect it with a mail program, or from another terminal:
   sign in to one that leads out of data/mail.
 - **Options.** `--data DIR` chooses another folder. `--idle-limit 30m` changes how long a client may
   stay silent or stop reading, which is ten minutes by default, the least that the RFC allows.
+- **One minute to sign in.** A client has a minute from its greeting to send the PASS that signs it
+  in, and is then closed without a reply, whatever it has sent. That's shorter than the ten minutes
+  that RFC 1939 asks for. A shorter idle limit still applies. Strangers who keep reconnecting can
+  still crowd the server.
 - **There's no encryption,** so passwords and chapters cross the network in the clear.
 
 ## What's proved
@@ -77,5 +81,11 @@ the instant after the last check would be lost.
 - That a real lease on a message or an account's file delays only its owner, at each step of a
   session, and changes no reply. The compiler checks that messages are opened by the code that waits.
 - That a full server turns newcomers away or drops silent strangers, and never a translator.
+- That a stranger is closed after a minute, even one that keeps sending or doesn't read, and that
+  the minute never cuts off a PASS that came in time or a session that has signed in.
 - The built server with Python's POP3 client: a 200 MB chapter, 20,000 messages, 100 sessions, a full
   server, and replaced files on a real disk.
+
+`stet test --scripts` runs all of those. slow/sign_in_minute.py tries the minute on a real clock,
+which takes six minutes. Run it in an empty folder, with tmp/main's full path in PROGRAM and a free
+port in PORT.

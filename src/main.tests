@@ -60,15 +60,15 @@ test "a line that's refused leaves the connection open" with scenarios {
   })
 }
 
-test "a client is dropped after ten silent minutes" with scenarios {
+test "a translator is dropped after ten silent minutes" with scenarios {
   with_server(() => {
-    connect("a")
+    sign_in("ann")
     wait(590s)
-    expect ask("a", "NOOP") == "-ERR sign in first"
+    expect ask("ann", "NOOP") == "+OK"
     wait(590s)
-    expect not is_closed_in_silence("a")
+    expect not is_closed_in_silence("ann")
     wait(10s)
-    expect is_closed_in_silence("a")
+    expect is_closed_in_silence("ann")
   })
 }
 
@@ -422,10 +422,13 @@ test "whoever signs in within the minute is free of it" (chat: Chat) with scenar
 }
 
 // Sends this many empty lines, which are refused at 41 bytes each, and then the text. It reads
-// nothing, so the server's sends wait once 64 KB is unread.
+// nothing, so the server's sends wait once 64 KB is unread. The server can hold back as much again,
+// so with the lines in two batches, it may read the text before it finds that out.
 fn send_without_reading(line_count: Int, text: Str) -> net.Conn {
   socket = net.connect("127.0.0.1", 8090)
-  socket.add(("\n".repeat(line_count) + text).bytes)
+  socket.add("\n".repeat(1000).bytes)
+  wait(100ms)
+  socket.add(("\n".repeat(line_count - 1000) + text).bytes)
   socket
 }
 
@@ -453,6 +456,16 @@ test "a PASS that came in time is answered, however long that takes" with scenar
     expect write_bytes("ann", "PASS {password}\r\n", 20s).bytes().is_empty()
     set_disk_fault(:ok)
     expect send("ann", "") == "{expected}\r\n"
+  })
+}
+
+test "a PASS that came in time is answered, even if the server only wakes later" with scenarios {
+  with_mail(() => {
+    chat_for("ann", [], 55s)
+    main_host().pause(10s)
+    login = "USER ann\r\nPASS {password_of("ann")}\r\n"
+    reply = write_bytes_until("ann", login, 15s, so_far => so_far.is_closed())
+    expect reply.bytes().utf8_lossy() == "+OK now send PASS\r\n{signed_in}\r\n"
   })
 }
 

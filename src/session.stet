@@ -1,8 +1,9 @@
 // One client's connection, from the greeting to the sign-off.
 import io
 import net
+import tasks
 import server/listener { Connection }
-import ./accounts { SignInError, Translator }
+import ./accounts { Translator }
 import ./leases
 import ./listing { Listing, Message, Row }
 import ./mailbox { InUse, Mailbox }
@@ -11,6 +12,12 @@ import ./protocol { Command }
 import ./wire
 
 const no_such_message = "-ERR no such message"
+
+// How long a client has, from its greeting, to send the PASS that signs it in.
+const sign_in_limit = 1m
+
+// How long a refusal has to get out, if the check ran past that limit.
+const min_refusal_time = 1s
 
 pub fn listener_options(idle_limit: Duration) -> listener.Options {
   listener.Options {
@@ -67,7 +74,29 @@ pub fn run(edit connection: Connection, data: Path) {
 }
 
 // RFC 1939's AUTHORIZATION state. Returns none if the connection is to be closed.
+//
+// Every wait for a stranger has a time limit, and includes a flush, since what's held back when the
+// session ends would be sent with none. The check and the listing take as long as they need.
 fn sign_in(edit connection: Connection, data: Path) -> Mailbox? {
+  deadline = Clock.monotonic() + sign_in_limit
+  (name, password) = try tasks.cancel_when(() => read_login(edit connection, data), wait_out_limit)
+  open_mailbox(edit connection, data, name, password) catch Refusal { reason } {
+    tasks.limit_waits(max(deadline - Clock.monotonic(), min_refusal_time), () => {
+      reply(edit connection, "-ERR {reason}")
+      connection.flush()
+    })
+
+    return none
+  }
+}
+
+// The second sleep lets a server that was held up past the limit read what had arrived by then.
+fn wait_out_limit() {
+  if tasks.sleep(sign_in_limit) is :woke { _ = tasks.sleep(100ms) }
+}
+
+// Returns the name and the password, or none if the client quits.
+fn read_login(edit connection: Connection, data: Path) -> (Text, List<u8>)? {
   var given_name: Text? = none
   loop {
     command = next_command(edit connection, data, none)
@@ -77,12 +106,11 @@ fn sign_in(edit connection: Connection, data: Path) -> Mailbox? {
         given_name = name
         reply(edit connection, "+OK now send PASS")
       }
-      :pass(password) if previous_name is some(name) => {
-        return open_mailbox(edit connection, data, name, password)
-      }
+      :pass(password) if previous_name is some(name) => return (name, password)
       :pass(_) => reply(edit connection, "-ERR send USER first")
       :quit => {
         reply(edit connection, "+OK goodbye")
+        connection.flush()
         return none
       }
       :stat | :list_all | :list(_) | :retr(_) | :dele(_) | :noop | :rset => {
@@ -92,22 +120,28 @@ fn sign_in(edit connection: Connection, data: Path) -> Mailbox? {
   }
 }
 
-// If the client is refused, this tells it why and returns none.
-fn open_mailbox(edit connection: Connection, data: Path, name: Str, password: [u8]) -> Mailbox? {
-  connection.flush()  // The password may have to wait its turn.
-  mailbox.open(data, accounts.sign_in(data, connection.socket, name, password)) catch e {
-    refusal = match e {
-      SignInError(:wrong) => "wrong name or password"
-      SignInError(:try_later) => "can't check the password now, try again later"
-      InUse(_) => "the mailbox is locked by another session"
+type Refusal { reason: Text }
+
+fn open_mailbox(edit connection: Connection, data: Path, name: Str, password: [u8]) -> Mailbox {
+  translator = accounts.sign_in(data, connection.socket, name, password) catch e {
+    fail Refusal {
+      reason: match e {
+        :wrong => "wrong name or password"
+        :try_later => "can't check the password now, try again later"
+      },
+    }
+  }
+
+  // The listing may wait for a file. This has no time limit, so it has to follow the check.
+  connection.flush()
+  mailbox.open(data, translator) catch e {
+    match e {
+      InUse(_) => fail Refusal { reason: "the mailbox is locked by another session" }
       io.Error(failure) => {
         Log.line("can't open a mailbox: {failure}")
-        "can't open the mailbox"
+        fail Refusal { reason: "can't open the mailbox" }
       }
     }
-
-    reply(edit connection, "-ERR {refusal}")
-    return none
   }
 }
 
