@@ -962,6 +962,20 @@ test "a revision that only its text gives away is kept" with scenarios {
   })
 }
 
+test "a revision of just the last line of a long chapter is kept" with scenarios {
+  with_server(() => {
+    start = "x".repeat(300_000 - 7) + "\n"
+    deliver("2.eml", "two\n")
+    deliver("3.eml", "{start}draft\n")
+    sign_in("ann")
+    mark(2)
+    revise_unseen("3.eml", "{start}final\n")
+    sign_off("ann")
+    sign_in("ann")
+    expect send("ann", "RETR 2\r\n").ends_with("\r\nfinal\r\n.\r\n")
+  })
+}
+
 test "a marked file that staff have opened to revise is kept" with scenarios {
   with_mail(() => {
     sign_in("ann")
