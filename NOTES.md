@@ -10,6 +10,7 @@
 1. My mail is only removed when I have marked it and then signed off with QUIT. A dropped
    connection, an idle timeout or a stopped server removes nothing.
 2. Signing off never removes a message that I didn't mark, even one that came under the same file name.
+   That includes a revision that I haven't seen, wherever in the file it differs.
 3. A message keeps its number for my whole session, whatever I mark and whatever arrives.
 4. A chapter arrives whole, at the size that was listed, even if its lines begin with a period.
    If it can't, my mail program is never told that it did.

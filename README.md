@@ -59,8 +59,9 @@ The proofs stop at the libraries for files, connections, passwords and checksums
 ## What's checked on every call
 Staff can change a file at any time, so each download and removal compares its inode, size,
 modification time and a 64-bit checksum of its text with those from sign-in. It's proved that no
-download is ended, and no file removed, until that check has passed. That the check notices a change
-is only tested. The checksum is xxHash, which catches accidents but not a file that's made to match.
+download is ended, and no file removed, until that check has passed. It's proved too that each
+checksum is the xxHash of every byte of the file, if that didn't change while it was read. That a
+change gives another checksum is only tested: xxHash catches accidents, but not a file made to match.
 It's also proved that a file is only removed if the system didn't then report it open for writing.
 Where the system can't tell, one that staff have opened but not yet written to is removed.
 

@@ -68,3 +68,20 @@ test "a revision that was left set aside isn't replaced by the next file that's 
   remove_unless_changed(folder, measure(folder, folder.list()[0]))
   expect folder.list_names().map(name => folder.read_text(name)) == ["revised\n"]
 }
+
+test "a revision of one byte is kept, on either side of any chunk's edge" {
+  chunk = 256 << 10
+  size = each(1, 33, chunk - 1, chunk, chunk + 1, 2 * chunk, 2 * chunk + 33)
+  at = each(0, size / 2, chunk - 1, chunk, 2 * chunk - 1, 2 * chunk, size - 1)
+  if at >= size { return }
+
+  folder = io.Folder.open_to_edit("ann")
+  folder.save("1.eml", "x".repeat(size))
+  listed = measure(folder, folder.list()[0])
+  folder.open_to_write("1.eml").write_at(at, "y")
+  file_details.set_metadata(folder, "1.eml", modified: listed.file.stat.modified)
+  expect folder.stat("1.eml") == listed.file.stat
+
+  remove_unless_changed(folder, listed)
+  expect folder.list_names() == ["1.eml"]
+}

@@ -23,6 +23,10 @@ pub fn measure(folder: io.Folder, entry: io.Entry) -> Message {
     }
   }
 
+  claim if succeeds {
+    is_checksum_of_all(folder.name_of(entry.name), result.checksum)
+  }
+
   claim if succeeds { result.file == entry }
   claim never uses files except [files.read]
 
@@ -32,10 +36,8 @@ pub fn measure(folder: io.Folder, entry: io.Entry) -> Message {
   changed = file_details.metadata_of(file).changed
   var chunks = Chunks(file, entry.stat, expected: none), counter = wire.Counter()
   while chunks.advance() {
-    invariant chunks.file.name == file.name
-    invariant every text: List<u8> {
-      if io.holds(file.name, text) { chunks.at <= text.size and counter.text == text[..chunks.at] }
-    }
+    invariant chunks.file.name == file.name and counter.text == chunks.text
+    invariant chunks.has_skipped_nothing()
 
     counter.add(chunks.current())
   }
@@ -56,6 +58,8 @@ pub type MessageFile { pub readonly file: io.File, pub readonly message: Message
 // Opens the message's file, which now has this name, and reads it through.
 pub fn open_checked(folder: io.Folder, name: Str, message: Message) -> MessageFile {
   claim if succeeds { was_read_as(message) }
+  claim if succeeds { is_checksum_of_all(folder.name_of(name), message.checksum) }
+  claim never uses files except [files.read]
   claim before io.Folder.open(_, opened_name) { opened_name == name }
 
   opened = MessageFile { file: open_listed(folder, name, message.file.stat), message }
@@ -78,8 +82,13 @@ fn open_listed(folder: io.Folder, name: Str, listed: io.Stat) -> io.File {
 }
 
 fn MessageFile.check_text(self) {
+  claim if succeeds { is_checksum_of_all(@file.name, @message.checksum) }
+
   var chunks = @chunks()
-  while chunks.advance() {}
+  while chunks.advance() {
+    invariant chunks.file.name == @file.name and chunks.expected == @message.checksum
+    invariant chunks.has_skipped_nothing()
+  }
 }
 
 pub fn MessageFile.chunks(self) -> Chunks { Chunks(@file, @message.file.stat, @message.checksum) }
@@ -92,6 +101,13 @@ pub spec fn was_read_as(message: Message) -> Bool {
     and stat == message.file.stat
 }
 
+// Whether it's the checksum of every byte of the file, supposing that its reads have all agreed.
+pub spec fn is_checksum_of_all(file_name: Str, checksum: u64) -> Bool {
+  every text: List<u8> {
+    if io.holds(file_name, text) { checksum == xxh.xxh64_spec(text, 0) }
+  }
+}
+
 // One read of a file, from its start to its end.
 pub type Chunks {
   pub readonly file: read io.File,
@@ -101,10 +117,20 @@ pub type Chunks {
   filled: Size = 0,           // how much of the buffer is the current chunk
   pub readonly at: Size = 0,  // where that chunk ends in the file
   checksum: xxh.Xxh64 = xxh.Xxh64.new(),
+  pub readonly text: ProofOnly<List<u8>> = proof_only([]),  // all the chunks so far
 } where filled <= buffer.size
+  claim @checksum.is_after_add(xxh.Xxh64.new(), @text)
+  claim @checksum.digest() == xxh.xxh64_spec(@text, 0)
+
+pub spec fn Chunks.has_skipped_nothing(self) -> Bool {
+  every text: List<u8> {
+    if io.holds(@file.name, text) { @at <= text.size and @text == text[..@at] }
+  }
+}
 
 fn Chunks.new(file: io.File, listed: io.Stat, expected: u64?) -> Chunks {
   buffer = List.filled(listed.size.clamp(1, max_chunk_size), u8(0))
+  proof digest_covers(xxh.Xxh64.new(), [])
   Chunks { file, listed, expected, buffer }
 }
 
@@ -115,10 +141,22 @@ pub fn Chunks.advance(edit self) -> Bool {
   @filled = @file.read_at(@at, edit @buffer)
   if @filled > @listed.size - @at { fail @file.error(:changed) }
   @at += @filled
+  spec before = @checksum
   @checksum.add(@buffer[..@filled])
+  proof xxh.adds_join64(xxh.Xxh64.new(), before, @checksum, @text, @buffer[..@filled])
+  @text = proof_only(@text + @buffer[..@filled])
+  proof digest_covers(@checksum, @text)
   if @filled > 0 { return true }
 
   if @file.stat() != @listed { fail @file.error(:changed) }
   if @expected is some(listed) and @checksum.digest() != listed { fail @file.error(:changed) }
   false
+}
+
+proof fn digest_covers(checksum: xxh.Xxh64, text: [u8]) {
+  require checksum.is_after_add(xxh.Xxh64.new(), text)
+  claim checksum.digest() == xxh.xxh64_spec(text, 0)
+
+  xxh.adds_concatenate64(xxh.Xxh64.new(), checksum, text, [])
+  xxh.new_matches_spec64(xxh.Xxh64.new(), 0, text)
 }

@@ -277,6 +277,9 @@ fn send_text(edit connection: Connection, opened: MessageFile) -> Transcript {
 
   // **Never passed off as whole.** It's only ended once it has turned out to be the listed one.
   claim before wire.Encoder.finish(_) { message_file.was_read_as(opened.message) }
+  claim before wire.Encoder.finish(_) {
+    message_file.is_checksum_of_all(opened.file.name, opened.message.checksum)
+  }
 
   // Until then only the encoder's output is sent, which can't look like an ending (`never_ends`).
   claim before Transcript.send(transcript, _, bytes) {
@@ -291,11 +294,7 @@ fn send_text(edit connection: Connection, opened: MessageFile) -> Transcript {
   var chunks = opened.chunks(), encoder = wire.Encoder(), transcript = Transcript {}
   while chunks.advance() {
     invariant chunks.file.name == opened.file.name and transcript.sent == encoder.output
-    invariant every text: List<u8> {
-      if io.holds(opened.file.name, text) {
-        chunks.at <= text.size and encoder.text == text[..chunks.at]
-      }
-    }
+    invariant encoder.text == chunks.text and chunks.has_skipped_nothing()
 
     transcript.send(edit connection, encoder.add(chunks.current()))
   }
