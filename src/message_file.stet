@@ -119,9 +119,11 @@ pub type Chunks {
   checksum: xxh.Xxh64 = xxh.Xxh64.new(),
   pub readonly text: ProofOnly<List<u8>> = proof_only([]),  // all the chunks so far
 } where filled <= buffer.size
+  // **No byte is left out** of the checksum.
   claim @checksum.is_after_add(xxh.Xxh64.new(), @text)
   claim @checksum.digest() == xxh.xxh64_spec(@text, 0)
 
+// Whether the chunks so far are the start of the file, supposing that its reads have all agreed.
 pub spec fn Chunks.has_skipped_nothing(self) -> Bool {
   every text: List<u8> {
     if io.holds(@file.name, text) { @at <= text.size and @text == text[..@at] }
@@ -130,7 +132,6 @@ pub spec fn Chunks.has_skipped_nothing(self) -> Bool {
 
 fn Chunks.new(file: io.File, listed: io.Stat, expected: u64?) -> Chunks {
   buffer = List.filled(listed.size.clamp(1, max_chunk_size), u8(0))
-  proof digest_covers(xxh.Xxh64.new(), [])
   Chunks { file, listed, expected, buffer }
 }
 
@@ -145,18 +146,9 @@ pub fn Chunks.advance(edit self) -> Bool {
   @checksum.add(@buffer[..@filled])
   proof xxh.adds_join64(xxh.Xxh64.new(), before, @checksum, @text, @buffer[..@filled])
   @text = proof_only(@text + @buffer[..@filled])
-  proof digest_covers(@checksum, @text)
   if @filled > 0 { return true }
 
   if @file.stat() != @listed { fail @file.error(:changed) }
   if @expected is some(listed) and @checksum.digest() != listed { fail @file.error(:changed) }
   false
-}
-
-proof fn digest_covers(checksum: xxh.Xxh64, text: [u8]) {
-  require checksum.is_after_add(xxh.Xxh64.new(), text)
-  claim checksum.digest() == xxh.xxh64_spec(text, 0)
-
-  xxh.adds_concatenate64(xxh.Xxh64.new(), checksum, text, [])
-  xxh.new_matches_spec64(xxh.Xxh64.new(), 0, text)
 }
