@@ -378,7 +378,7 @@ test "strangers who keep talking are dropped after a minute" with scenarios {
 table Chatter | text: Str {
   unknown     | "XTND\r\n"
   user        | "USER ann\r\n"
-  lone_pass   | "NOOP\r\nPASS a guess\r\n"
+  lone_pass   | "\r\nNOOP\r\nPASS a guess\r\n"
   too_early   | "STAT\r\n"
   letter      | "x"
   long_run    | long_run
