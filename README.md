@@ -80,7 +80,7 @@ the instant after the last check would be lost.
 - That the marked files do go, and that the others and any revisions stay, even with crashes and a
   failing disk.
 - That a real lease on a message or an account's file delays only its owner, at each step of a
-  session, and changes no reply. The compiler checks that messages are opened by the code that waits.
+  session, and changes no reply.
 - That a full server turns newcomers away or drops silent strangers, and never a translator.
 - That a stranger is closed after a minute, even one that keeps sending or doesn't read, and that
   the minute never cuts off a PASS that came in time or a session that has signed in.
