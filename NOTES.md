@@ -1,10 +1,7 @@
 # Notes
 
 ## Open questions
-- Should sign-in refuse a mailbox that's a link to another folder inside data/mail? For now it follows
-  that one kind of link, so a link from ann to bo gives ann his mail.
-- Will the server itself reach the mail over a network? A leased file holds up only its owner, but for
-  now a disk that stops answering holds up every session.
+None.
 
 ## What must always hold
 1. My mail is only removed when I have marked it and then signed off with QUIT. A dropped
@@ -19,18 +16,32 @@
 7. Someone else's held file never holds up my session.
 8. A client that doesn't sign in loses its place after a minute, and I never lose mine that way once
    I've signed in.
+9. A message keeps its ID for as long as it's unchanged, and a revision never hides behind an ID that
+   I already have.
+10. A preview that finishes is exactly the start of the message that was listed under that number
+    and ID.
+11. Looking at my mail never removes or changes it.
 
 ## Other rules
 - Messages are numbered oldest first by modification time, then by file name. One that arrives
   during a session appears in the next, unless it's still held back as unfinished.
-- A replaced file is a new message, and removing a file takes it back. One with the same text, size,
-  modification time and inode is the same message.
+- A replaced file is a new message, and removing a file takes it back. To RETR, TOP and QUIT, one with
+  the same text, size, modification time and inode is the same message. That's stricter than an ID.
+- Two messages have the same ID exactly when their files have the same bytes and the same modification
+  time, in whole seconds. Identical copies keep their own numbers and marks. Within a session, a
+  number's ID is the one from sign-in, whatever happens to its file.
+- UIDL lists the messages that LIST does, and refuses the numbers that LIST does.
+- TOP sends a message up to and including its first empty line, and then as many lines as were asked
+  for. With no empty line, or too few lines, it sends all of it. A line is empty if nothing comes
+  before its LF or CR LF. The count is digits alone, of any size.
+- CAPA lists TOP, UIDL, USER and RESP-CODES, before and after sign-in. It may come between USER and
+  PASS, as may a line that isn't a command. Any other command there, even UIDL or TOP, cancels the USER.
 - A message whose last line has no line ending is given one, which counts toward its size.
 - Folders, pipes and symbolic links in a mailbox are ignored. A file that the server may not read is
   left out and logged.
-- RETR of a file that has changed or gone since sign-in gets -ERR. If the change only shows during the
-  download, the connection is reset.
-- A sign-in, RETR or QUIT that needs a file which another program has leased waits for it, and then
+- RETR or TOP of a file that has changed or gone since sign-in gets -ERR, even if the change is past
+  the lines asked for. If the change only shows during the download, the connection is reset.
+- A sign-in, RETR, TOP or QUIT that needs a file which another program has leased waits for it, and then
   gets its usual answer. The mailbox stays locked meanwhile, even if the client has gone. Linux takes
   a lease away after 45 s by default, and a file that's still held after a minute counts as a failure.
 - QUIT reads each marked file again before removing it. One that it can't read is kept, with -ERR,
@@ -43,6 +54,8 @@
 - A password has at least 8 characters and at most 240 bytes, and can't be one of the most common.
 - A refused PASS closes the connection, unless it lacked a USER just before it. An unknown name and a
   wrong password get the same reply. After five wrong guesses, sign-ins are told to try again later.
+- Only the right password gets "-ERR [IN-USE] the mailbox is locked by another session", or "-ERR can't
+  open the mailbox". A mailbox that's a link gets the second, wherever it leads, and that's logged.
 - A PASS that arrives within the minute is answered, however long the check or the listing takes. One
   that's queued behind replies which its client isn't reading only counts once the server gets to it.
   A refusal that can't be sent by the end of the minute, or a second after the check, is dropped.

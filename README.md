@@ -34,6 +34,7 @@ Then collect it with a mail program, or from another terminal:
   in, and is then closed without a reply, whatever it has sent. That's shorter than the ten minutes
   that RFC 1939 asks for. A shorter idle limit still applies. Strangers who keep reconnecting can
   still crowd the server.
+- **Keep the mail on a local disk.** A disk that stops answering holds up every session.
 - **There's no encryption,** so passwords and chapters cross the network in the clear.
 
 ## What's proved
