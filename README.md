@@ -26,8 +26,8 @@ Then collect it with a mail program, or from another terminal:
   until it's closed on Linux, on a local disk, if the server's user owns the file or is root.
   Otherwise every file is held back until a minute after its last write, so a plain copy that stalls
   for longer than that can be collected in part, and lost.
-- **A mailbox can't be a link** to another place. `set-password` refuses any link, and nobody can
-  sign in to one that leads out of data/mail.
+- **A mailbox can't be a link** to another place. `set-password` and sign-in both refuse one, even
+  if it leads to a folder inside data/mail. The data folder itself may be a link.
 - **Options.** `--data DIR` chooses another folder. `--idle-limit 30m` changes how long a client may
   stay silent or stop reading, which is ten minutes by default, the least that the RFC allows.
 - **One minute to sign in.** A client has a minute from its greeting to send the PASS that signs it

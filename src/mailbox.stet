@@ -13,10 +13,10 @@ const folder_mode = 0o770
 
 // Leaves a mailbox that already exists as it is.
 pub fn create(data: Path, name: Name) {
-  io.Folder.open_or_create("{data}/mail").make_folders(name, mode: folder_mode)
+  io.Folder.open_or_create(mail_folder(data)).make_folders(name, mode: folder_mode)
 }
 
-fn folder_of(data: Path, name: Name) -> Path { "{data}/mail/{name}" }
+fn mail_folder(data: Path) -> Path { "{data}/mail" }
 
 // An open mailbox. The system holds the lock for as long as this value lives, so no way of ending
 // a session can leave it behind, and it keeps out a second server on the same data too.
@@ -37,7 +37,12 @@ pub fn open(data: Path, owner: Translator) -> Mailbox {
   }
 
   // It's the owner's own folder, and nothing in it is looked at before others are locked out.
-  claim before io.Folder.open_to_edit(path) { path == folder_of(data, owner.name) }
+  claim before io.Folder.open_to_edit(path) { path == mail_folder(data) }
+  claim before io.Folder.subfolder(_, name) { name == owner.name }
+  claim before io.Folder.lock(locked, _, _) {
+    any io.Folder.subfolder(_, _) returned own { own.name == locked.name }
+  }
+
   claim before io.Folder.lock(_, _, is_shared) { not is_shared }
   claim before io.Folder.list(_, _) { io.Folder.lock returned _ }
 
@@ -46,7 +51,8 @@ pub fn open(data: Path, owner: Translator) -> Mailbox {
     every message in result.listing.messages { measure returned message }
   }
 
-  folder = io.Folder.open_to_edit(folder_of(data, owner.name))
+  // Unlike a path, `subfolder` follows no link, which could lead to someone else's mail.
+  folder = io.Folder.open_to_edit(mail_folder(data)).subfolder(owner.name)
   lock = folder.lock(0s) catch io.Error { reason: :busy, .. } { fail InUse {} }
   var messages = folder.list().filter_map(entry => find_message(folder, entry))
   messages.sort_by(message => message.file.stat.modified)

@@ -214,7 +214,7 @@ fn outsiders_replies() -> List<Text> {
   ]
 }
 
-type Secret = has_mail | is_signed_in | has_no_mailbox | has_no_account
+type Secret = has_mail | is_signed_in | has_no_mailbox | has_a_link | has_no_account
 
 test "no reply tells an outsider about ann's account, mail or session" with scenarios {
   with_server(() => {
@@ -225,12 +225,40 @@ test "no reply tells an outsider about ann's account, mail or session" with scen
       :has_mail => for name in all_files { deliver(name, "for ann\n") }
       :is_signed_in => sign_in("ann")
       :has_no_mailbox => main_host().run_function(() => io.remove("data/mail/ann"))
+      :has_a_link => link_mailbox("ann", "bo")
       :has_no_account => remove_file("data/accounts/ann")
     }
 
     for client in ["stranger", "bo"] { close(client) }
 
     expect outsiders_replies() == before
+  })
+}
+
+const cannot_open = "-ERR can't open the mailbox"
+
+// Replaces the translator's empty mailbox with a symbolic link.
+fn link_mailbox(name: Str, target: Str) {
+  main_host().run_function(() => {
+    io.remove("data/mail/{name}")
+    file_details.make_symlink_below(io.Folder.open_to_edit("data"), "mail/{name}", target)
+  })
+}
+
+test "a mailbox that's a link is refused and logged, wherever it leads" with scenarios {
+  with_server(() => {
+    write_file("data/mail/bo/1.eml", "for bo\n")
+    write_file("data/mail/spare/1.eml", "for nobody\n")
+    link_mailbox("ann", each("bo", "../mail/bo", "spare", ".", "../accounts", "ann", "gone"))
+    since = checkpoint()
+    expect try_sign_in("a", "ann", "a guess") == wrong_password
+    expect try_sign_in("a", "ann", password_of("ann")) == cannot_open
+    expect since.was_logged("mail/ann") and since.was_logged("link")
+
+    // Nor does the refusal show whether the folder that it leads to is in use.
+    sign_in("bo")
+    expect try_sign_in("a", "ann", password_of("ann")) == cannot_open
+    expect ask("bo", "STAT") == "+OK 1 8"
   })
 }
 

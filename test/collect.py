@@ -104,6 +104,17 @@ def a_file_name_need_not_be_utf8():
     assert os.listdir(folder) == []
 
 
+def the_data_folder_may_be_a_link_but_a_mailbox_may_not():
+    (add_translator("hal") / "1.eml").write_text("for hal\n")
+    linked = add_translator("ida")
+    linked.rmdir()
+    linked.symlink_to("hal")
+    os.symlink("data", "linked-data")
+    with server(PORT + 1, "--data", "linked-data"):
+        assert refusal("ida", PORT + 1) == b"-ERR can't open the mailbox"
+        assert sign_in("hal", PORT + 1).stat() == (1, 9)
+
+
 def a_huge_chapter_arrives_whole():
     choices = random.Random(1).choices
     lines = [bytes(choices(b"..ab \xff", k=size)) for size in range(2000)] * 100  # 200 MB
@@ -171,6 +182,7 @@ run_checks(
     a_file_is_offered_once_it_is_closed,
     a_replacement_with_the_same_name_size_and_time_is_a_new_message,
     a_file_name_need_not_be_utf8,
+    the_data_folder_may_be_a_link_but_a_mailbox_may_not,
     a_huge_chapter_arrives_whole,
     a_crowded_mailbox_is_emptied,
     many_translators_collect_at_once,
