@@ -10,6 +10,15 @@ pub data Message {
   changed: system.FileTime,
 }
 
+// What UIDL calls the message. Mail programs keep IDs for years, so any change to how they're
+// written would have every translator download all their mail again.
+//
+// It leaves out the file's name and inode, and fractions of a second, which a rename or a restore
+// from a backup can change.
+pub fn Message.id(self) -> Text {
+  "{u64.wrap(@file.stat.modified.seconds).hex(16)}{@checksum.hex(16)}"
+}
+
 // The message numbered n is `messages[n - 1]`. It keeps its place when it's marked for deletion.
 pub type Listing { pub readonly messages: List<Message>, pub readonly marks: Set<Int> = Set() }
   // **Numbers hold steady.**

@@ -47,11 +47,11 @@ test "a client is greeted, and may leave without signing in" with scenarios {
 test "a line that's refused leaves the connection open" with scenarios {
   with_server(() => {
     connect("a")
-    for line in ["CAPA", "STLS", "AUTH PLAIN", "APOP ann 00", "UIDL", "TOP 1 0", ""] {
+    for line in ["CAPA", "STLS", "AUTH PLAIN", "APOP ann 00", "TOP 1 0", ""] {
       expect ask("a", line) == "-ERR unknown command or wrong arguments"
     }
 
-    for line in ["STAT", "LIST", "LIST 1", "RETR 1", "DELE 1", "NOOP", "RSET"] {
+    for line in ["STAT", "LIST", "LIST 1", "UIDL", "UIDL 1", "RETR 1", "DELE 1", "NOOP", "RSET"] {
       expect ask("a", line) == "-ERR sign in first"
     }
 
@@ -207,7 +207,7 @@ test "an empty or damaged account file lets nobody in" with scenarios {
 
 // Everything that a stranger and bo are told, when they try what they can.
 fn outsiders_replies() -> List<Text> {
-  probes = "STAT\r\nLIST\r\nLIST 2\r\nRETR 1\r\nRETR 2\r\nDELE 2\r\nRSET\r\n"
+  probes = "STAT\r\nLIST\r\nLIST 2\r\nUIDL\r\nUIDL 2\r\nRETR 1\r\nRETR 2\r\nDELE 2\r\nRSET\r\n"
   [
     send("stranger", "{probes}USER ann\r\n{probes}USER ann\r\nPASS a guess\r\n{probes}"),
     send("bo", "USER bo\r\nPASS {password_of("bo")}\r\nUSER ann\r\n{probes}QUIT\r\n"),
@@ -733,6 +733,139 @@ test "numbers go by age and then by name, even for odd times and names" with sce
   })
 }
 
+// ## IDs
+
+// The ID of the message that has this number in the client's session.
+fn id_of(number: Int, client: Str = "ann") -> Text {
+  id = ask(client, "UIDL {number}").strip_prefix("+OK {number} ") else panic("UIDL was refused")
+  expect 1 <= id.size <= 70 and id.bytes.all(byte => byte is '!'..='~')
+  id
+}
+
+fn set_time(file_name: Str, seconds: Int, nanos: Int = 0) {
+  time = system.FileTime.from_seconds(seconds, nanos)
+  main_host().run_function(() => file_details.set_times("data/mail/ann/{file_name}", time, time))
+}
+
+fn rename(from: Str, to: Str) {
+  main_host().run_function(() => io.rename("data/mail/ann/{from}", "data/mail/ann/{to}"))
+}
+
+test "UIDL lists and refuses the numbers that LIST does" with scenarios {
+  with_mail(() => {
+    sign_in("ann")
+    (one, two, three) = (id_of(1), id_of(2), id_of(3))
+    expect ask("ann", "UIDL") == "+OK 3 messages\r\n1 {one}\r\n2 {two}\r\n3 {three}\r\n."
+    mark(2)
+    expect ask("ann", "UIDL") == "+OK 2 messages\r\n1 {one}\r\n3 {three}\r\n."
+    for number in [0, 2, 4, Int.max_value()] {
+      expect ask("ann", "UIDL {number}") == "-ERR no such message"
+    }
+
+    mark(1)
+    mark(3)
+    expect ask("ann", "UIDL") == "+OK 0 messages\r\n."
+  })
+}
+
+// Mail programs already hold IDs like these. The second half is the published XXH64 of "abc".
+test "an ID is written as it always was" with scenarios {
+  with_server(() => {
+    (seconds, start) = each((1_700_000_000, "000000006553f100"), (-1, "ffffffffffffffff"))
+    deliver("1.eml", "abc")
+    set_time("1.eml", seconds, 999_999_999)
+    sign_in("ann")
+    expect id_of(1) == "{start}44bc2cf5ad770999"
+  })
+}
+
+test "two files share an ID just when they have the same bytes and second" with scenarios {
+  with_server(() => {
+    var files = List<(Text, Int)>()
+    for seconds in [-1, 0, 1, 1 << 32, (1 << 32) + 1] {
+      for nanos in [0, 999_999_999] {
+        for text in ["", "a", "a\n", "a\r\n", "b\n"] {
+          name = files.size.zero_pad(2)
+          deliver(name, text)
+          set_time(name, seconds, nanos)
+          files.push((text, seconds))
+        }
+      }
+    }
+
+    sign_in("ann")
+    ids = List.filled_by(files.size, index => id_of(index + 1))
+    for i, file in files {
+      for j, other in files { expect (ids[i] == ids[j]) == (file == other) }
+    }
+  })
+}
+
+test "a number keeps its ID from sign-in, whatever happens to its file" with scenarios {
+  with_mail(() => {
+    deliver("4.eml", "four\n")
+    sign_in("ann")
+    before = ask("ann", "UIDL")
+    revise_unseen("1.eml", "uno\r\n")
+    remove_file("data/mail/ann/2.eml")
+    set_time("3.eml", 0)
+    rename("4.eml", "0.eml")
+    expect ask("ann", "UIDL") == before
+    for number in 1..=4 { expect before.contains("\n{number} {id_of(number)}\r") }
+  })
+}
+
+test "IDs survive any ending of a session, and other messages' coming and going" with scenarios {
+  with_mail(() => {
+    sign_in("ann")
+    before = [id_of(2), id_of(3)]
+    interrupt(each(Ending.all))
+    remove_file("data/mail/ann/1.eml")
+    rename("2.eml", "0.eml")
+    deliver("4.eml", "four\n")
+    expect try_sign_in("b", "ann", password_of("ann")) == signed_in
+    expect [id_of(1, "b"), id_of(2, "b")] == before
+  })
+}
+
+test "whatever fails during a sign-off, the messages that are left keep their IDs" with scenarios {
+  with_mail(() => {
+    sign_in("ann")
+    ids = Map.of([1, 2, 3], number => (ask("ann", "RETR {number}"), id_of(number)))
+    mark(1)
+    mark(3)
+    _ = simulate(() => send("ann", "QUIT\r\n"))
+    power_loss()
+    start([])
+    expect try_sign_in("b", "ann", password_of("ann")) == signed_in
+    for number in 1..=files_left().size {
+      expect ids.get(ask("b", "RETR {number}")) == id_of(number, "b")
+    }
+  })
+}
+
+test "two computers that check after each of twelve chapters make 24 downloads" with scenarios {
+  with_server(() => {
+    var computers = [Set<Text>(), Set<Text>()], downloads = 0
+    for chapter in 1..=12 {
+      deliver("{chapter}.eml", "Chapter {chapter.zero_pad(2)}\n")
+      for edit known in computers {
+        sign_in("ann")
+        for number in 1..=chapter {
+          if not known.add(id_of(number)) { continue }
+          expect ask("ann", "RETR {number}")
+            == "+OK 12 octets\r\nChapter {chapter.zero_pad(2)}\r\n."
+          downloads += 1
+        }
+
+        sign_off("ann")
+      }
+    }
+
+    expect downloads == 24
+  })
+}
+
 // ## Downloading
 
 test "RETR sends the message, with its leading periods doubled" with scenarios {
@@ -1121,6 +1254,8 @@ fn any_line() -> Text {
     "STAT",
     "LIST",
     "LIST 2",
+    "UIDL",
+    "UIDL 2",
     "RETR 2",
     "DELE 2",
     "NOOP",
@@ -1173,7 +1308,12 @@ type Step = dele(Number) | retr(Number) | rset | arrival | quit | hang_up
 type Steps = List<Step> where it.size <= 12
 
 // The mailbox as the spec describes it. The files' names are in the order that they arrived.
-data Model { on_disk: List<Text>, numbered: List<Text>, marked: List<Text> = [] }
+data Model {
+  on_disk: List<Text>,
+  numbered: List<Text>,
+  marked: List<Text> = [],
+  ids: Map<Text, Text> = Map(),  // the ID that each file on the disk was first given
+}
 
 fn Model.find(self, number: Int) -> Text? {
   name = try @numbered.get(number - 1)
@@ -1184,16 +1324,18 @@ fn Model.find(self, number: Int) -> Text? {
 fn text_of(name: Str) -> Text { "{name}\r\n".repeat(name.size) }
 
 fn Model.expect_listing(self) {
-  var lines = "", count = 0, total = 0
+  var lines = "", id_lines = "", count = 0, total = 0
   for index, name in @numbered {
     if @marked.has(name) { continue }
     lines.add("{index + 1} {text_of(name).size}\r\n")
+    id_lines.add("{index + 1} {@ids.get(name) else panic("it was given one at sign-in")}\r\n")
     count += 1
     total += text_of(name).size
   }
 
   expect ask("ann", "STAT") == "+OK {count} {total}"
   expect ask("ann", "LIST").cut('\n').1 == "{lines}."
+  expect ask("ann", "UIDL").cut('\n').1 == "{id_lines}."
 }
 
 fn Model.arrive(edit self) {
@@ -1236,6 +1378,13 @@ fn Model.take_step(edit self, step: Step) {
 fn Model.sign_in(edit self) {
   sign_in("ann")
   (@numbered, @marked) = (@on_disk, [])
+  @ids.retain((name, _) => @on_disk.has(name))
+  for index, name in @numbered {
+    if @ids.has(name) { continue }
+    id = id_of(index + 1)
+    expect not @ids.values().has(id)
+    @ids[name] = id
+  }
 }
 
 test "any run of commands, arrivals and sessions goes as a plain model says" (steps: Steps)

@@ -9,6 +9,8 @@ pub type Command =
   | stat
   | list_all
   | list(number: Int)
+  | uidl_all
+  | uidl(number: Int)
   | retr(number: Int)
   | dele(number: Int)
   | noop
@@ -38,6 +40,8 @@ pub fn parse(line: [u8]) -> Command? {
     ("STAT", []) => :stat
     ("LIST", []) => :list_all
     ("LIST", [number]) => :list(try number.parse_digits(10))
+    ("UIDL", []) => :uidl_all
+    ("UIDL", [number]) => :uidl(try number.parse_digits(10))
     ("RETR", [number]) => :retr(try number.parse_digits(10))
     ("DELE", [number]) => :dele(try number.parse_digits(10))
     ("NOOP", []) => :noop

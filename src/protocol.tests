@@ -3,6 +3,8 @@ test "a keyword may be in either case, and spare spaces are ignored" {
   expect parse("Stat") == :stat
   expect parse("LIST ") == :list_all
   expect parse("LIST  007 ") == :list(7)
+  expect parse("uidl") == :uidl_all
+  expect parse("UIDL 4") == :uidl(4)
   expect parse("retr 2") == :retr(2)
   expect parse("DELE 3") == :dele(3)
   expect parse("NOOP") == :noop
@@ -15,7 +17,7 @@ test "a password is taken exactly as it was sent" (password: List<u8>) {
 }
 
 test "a message number is one run of digits" {
-  keyword = each("LIST", "RETR", "DELE")
+  keyword = each("LIST", "UIDL", "RETR", "DELE")
   argument = each("one", "-1", "+1", "1.0", "1 2", "18446744073709551617")
   expect parse("{keyword} {argument}") is none
 }

@@ -113,7 +113,7 @@ fn read_login(edit connection: Connection, data: Path) -> (Text, List<u8>)? {
         connection.flush()
         return none
       }
-      :stat | :list_all | :list(_) | :retr(_) | :dele(_) | :noop | :rset => {
+      :stat | :list_all | :list(_) | :uidl_all | :uidl(_) | :retr(_) | :dele(_) | :noop | :rset => {
         reply(edit connection, "-ERR sign in first")
       }
     }
@@ -203,6 +203,11 @@ fn answer(edit connection: Connection, edit inbox: Mailbox, command: Command) {
       some(message) => reply(edit connection, "+OK {number} {message.size}")
       none => reply(edit connection, no_such_message)
     }
+    :uidl_all => send_ids(edit connection, inbox.listing)
+    :uidl(number) => match inbox.listing.get(number) {
+      some(message) => reply(edit connection, "+OK {number} {message.id()}")
+      none => reply(edit connection, no_such_message)
+    }
     :retr(number) => match inbox.listing.get(number) {
       some(message) => send_message(edit connection, inbox, message)
       none => reply(edit connection, no_such_message)
@@ -239,8 +244,18 @@ spec fn has_asked_marks(listing: Listing) -> Bool {
 }
 
 fn send_rows(edit connection: Connection, rows: [Row]) {
-  lines = rows.map(row => "{row.number} {row.size}\r\n").join("")
-  connection.send("+OK {rows.size.with_noun("message", "messages")}\r\n{lines}{wire.terminator}")
+  send_list(edit connection, rows.map(row => "{row.number} {row.size}\r\n"))
+}
+
+fn send_ids(edit connection: Connection, listing: Listing) {
+  lines = listing.rows().map(row => "{row.number} {listing.messages[row.number - 1].id()}\r\n")
+  send_list(edit connection, lines)
+}
+
+// There's a line for each message, with its ending.
+fn send_list(edit connection: Connection, lines: [Text]) {
+  count = lines.size.with_noun("message", "messages")
+  connection.send("+OK {count}\r\n{lines.join("")}{wire.terminator}")
 }
 
 fn send_message(edit connection: Connection, inbox: Mailbox, message: Message) {

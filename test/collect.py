@@ -130,6 +130,8 @@ def a_crowded_mailbox_is_emptied():
         (folder / f"{number:05}.eml").write_text(f"{number:05}\n")
     client = sign_in("ed")
     assert client.list()[1] == [b"%d 7" % number for number in range(1, count + 1)]
+    numbers, ids = zip(*map(bytes.split, client.uidl()[1]))
+    assert list(map(int, numbers)) == list(range(1, count + 1)) and len(set(ids)) == count
     for number in range(1, count + 1):
         assert client.retr(number)[1] == [b"%05d" % number]
         client.dele(number)
