@@ -47,11 +47,13 @@ test "a client is greeted, and may leave without signing in" with scenarios {
 test "a line that's refused leaves the connection open" with scenarios {
   with_server(() => {
     connect("a")
-    for line in ["CAPA", "STLS", "AUTH PLAIN", "APOP ann 00", "TOP 1 0", ""] {
+    for line in ["CAPA", "STLS", "AUTH PLAIN", "APOP ann 00", ""] {
       expect ask("a", line) == "-ERR unknown command or wrong arguments"
     }
 
-    for line in ["STAT", "LIST", "LIST 1", "UIDL", "UIDL 1", "RETR 1", "DELE 1", "NOOP", "RSET"] {
+    for line in [
+      "STAT", "LIST", "LIST 1", "UIDL", "UIDL 1", "RETR 1", "TOP 1 0", "DELE 1", "NOOP", "RSET",
+    ] {
       expect ask("a", line) == "-ERR sign in first"
     }
 
@@ -207,7 +209,8 @@ test "an empty or damaged account file lets nobody in" with scenarios {
 
 // Everything that a stranger and bo are told, when they try what they can.
 fn outsiders_replies() -> List<Text> {
-  probes = "STAT\r\nLIST\r\nLIST 2\r\nUIDL\r\nUIDL 2\r\nRETR 1\r\nRETR 2\r\nDELE 2\r\nRSET\r\n"
+  probes =
+    "STAT\r\nLIST\r\nLIST 2\r\nUIDL\r\nUIDL 2\r\nRETR 1\r\nRETR 2\r\nTOP 2 0\r\nDELE 2\r\nRSET\r\n"
   [
     send("stranger", "{probes}USER ann\r\n{probes}USER ann\r\nPASS a guess\r\n{probes}"),
     send("bo", "USER bo\r\nPASS {password_of("bo")}\r\nUSER ann\r\n{probes}QUIT\r\n"),
@@ -1016,6 +1019,107 @@ test "a client that stops reading loses the lock at the idle limit" with scenari
   })
 }
 
+// ## Previewing
+
+const top_follows = "+OK top of message follows\r\n"
+const cannot_read = "-ERR that message can't be read now, sign in again"
+
+// The reply to TOP, worked out from the ticket's words and the lines that RETR sends.
+fn plain_preview(text: [u8], body_lines: Int) -> List<u8> {
+  retr_lines = plain_reply(text).split('\n').map(line => concat([line, "\n"]))
+  var reply = copy top_follows.bytes, is_in_body = false, lines_sent = 0
+  for line in retr_lines[1..retr_lines.size - 2] {
+    if is_in_body and lines_sent == body_lines { break }
+    reply.extend(line)
+    if is_in_body { lines_sent += 1 }
+    if line == "\r\n" { is_in_body = true }
+  }
+
+  concat([reply, ".\r\n"])
+}
+
+test "any file is previewed as a plain model says" (bytes: List<Awkward>) with scenarios {
+  with_server(() => {
+    text = bytes.map(awkward => awkward.byte)
+    deliver("1.eml", text)
+    sign_in("ann")
+    for count in [0, 1, 2, 3, Int.max_value()] {
+      expect write_bytes("ann", "TOP 1 {count}\r\n", 5s).bytes() == plain_preview(text, count)
+    }
+  })
+}
+
+test "a preview is the same wherever its chunks end" with scenarios {
+  with_server(() => {
+    text = "x".repeat((256 << 10) - each(0..=10)) + "\r\n\r\n.a\r\n.b\r\n" + "c\n".repeat(150_000)
+    deliver("1.eml", text)
+    sign_in("ann")
+    for count in [0, 1] {
+      expect write_bytes("ann", "TOP 1 {count}\r\n", 5s).bytes() == plain_preview(text, count)
+    }
+  })
+}
+
+test "TOP refuses a file that has changed or gone, even past the lines asked for" with scenarios {
+  with_mail(() => {
+    start = "Subject: Four\n\n{"x".repeat(each(1, 300_000))}\n"
+    for name in ["4.eml", "5.eml", "6.eml"] { deliver(name, "{start}draft\n") }
+
+    sign_in("ann")
+    remove_file("data/mail/ann/1.eml")
+    rename("2.eml", "two.eml")
+    revise_unseen("4.eml", "{start}final\n")
+    deliver("5.eml", "{start}draft\nand more\n")
+    main_host().run_function(() => file_details.chmod("data/mail/ann/6.eml", 0o400))
+    for number in [1, 2, 4, 5] { expect ask("ann", "TOP {number} 0") == cannot_read }
+
+    expect ask("ann", "TOP 6 0") == "{top_follows}Subject: Four\r\n\r\n."
+  })
+}
+
+test "a preview isn't finished if its file's last line is revised meanwhile" with scenarios {
+  with_server(() => {
+    start = "Subject: Long\n\n" + "A line of the chapter.\n".repeat(long_chapter_lines)
+    deliver("long.eml", "{start}draft\n")
+    socket = net.connect("127.0.0.1", 8090)
+    socket.add("USER ann\r\nPASS {password_of("ann")}\r\nTOP 1 20000\r\nDELE 1\r\nQUIT\r\n".bytes)
+    wait(1s)
+    revise_unseen("long.eml", "{start}final\n")
+
+    var received = List<u8>()
+    expect read_to_end(socket, edit received) fails _  // The connection is reset.
+    expect received.contains("{top_follows}Subject: Long\r\n\r\nA line of the chapter.\r\n")
+    expect not received.contains("\r\n.\r\n")
+    expect files_left() == ["long.eml"]
+  })
+}
+
+test "a preview that races a revision is either the listed text or unfinished" with scenarios {
+  with_server(() => {
+    deliver("1.eml", "Subject: draft\n\nText\n")
+    sign_in("ann")
+    (reply, _) = simulate(only: [], () => {
+      tasks.all(() => send("ann", "TOP 1 0\r\n"), () => revise_unseen("1.eml", "Subject: final"))
+    })
+
+    if reply.ends_with("\r\n.\r\n") { expect reply == "{top_follows}Subject: draft\r\n\r\n.\r\n" }
+  })
+}
+
+test "looking at mail changes no file, and marks nothing" with scenarios {
+  with_mail(() => {
+    before = main_host().run_function(() => io.Folder.open_to_read("data/mail/ann").list())
+    sign_in("ann")
+    for command in ["UIDL", "UIDL 1", "TOP 1 0", "TOP 2 9", "RETR 3"] {
+      expect ask("ann", command).starts_with("+OK")
+    }
+
+    expect ask("ann", "STAT") == "+OK 3 18"
+    sign_off("ann")
+    expect main_host().run_function(() => io.Folder.open_to_read("data/mail/ann").list()) == before
+  })
+}
+
 // ## Deleting
 
 const all_files: List<Text> = ["1.eml", "2.eml", "3.eml"]
@@ -1034,7 +1138,7 @@ test "a marked message is hidden, and the others keep their numbers" with scenar
     expect ask("ann", "STAT") == "+OK 2 12"
     expect ask("ann", "LIST") == "+OK 2 messages\r\n1 5\r\n3 7\r\n."
     expect ask("ann", "RETR 3") == "+OK 7 octets\r\nthree\r\n."
-    for command in ["LIST 2", "RETR 2", "DELE 2", "DELE 0", "DELE 4"] {
+    for command in ["LIST 2", "RETR 2", "TOP 2 0", "DELE 2", "DELE 0", "DELE 4"] {
       expect ask("ann", command) == "-ERR no such message"
     }
   })
@@ -1257,6 +1361,7 @@ fn any_line() -> Text {
     "UIDL",
     "UIDL 2",
     "RETR 2",
+    "TOP 2 0",
     "DELE 2",
     "NOOP",
     "RSET",
@@ -1304,7 +1409,7 @@ test "once its password no longer counts, any line ends a session, and no other"
 // ## Whole sessions, against a plain model
 
 type Number = Int where 0 <= it <= 5
-type Step = dele(Number) | retr(Number) | rset | arrival | quit | hang_up
+type Step = dele(Number) | retr(Number) | top(Number) | rset | arrival | quit | hang_up
 type Steps = List<Step> where it.size <= 12
 
 // The mailbox as the spec describes it. The files' names are in the order that they arrived.
@@ -1355,6 +1460,12 @@ fn Model.take_step(edit self, step: Step) {
     :retr(number) => {
       expect ask("ann", "RETR {number}") == match @find(number) {
         some(name) => "+OK {text_of(name).size} octets\r\n{text_of(name)}."
+        none => "-ERR no such message"
+      }
+    }
+    :top(number) => {
+      expect ask("ann", "TOP {number} 0") == match @find(number) {
+        some(name) => "{top_follows}{text_of(name)}."
         none => "-ERR no such message"
       }
     }

@@ -12,6 +12,7 @@ pub type Command =
   | uidl_all
   | uidl(number: Int)
   | retr(number: Int)
+  | top(number: Int, body_lines: Size)
   | dele(number: Int)
   | noop
   | rset
@@ -43,6 +44,8 @@ pub fn parse(line: [u8]) -> Command? {
     ("UIDL", []) => :uidl_all
     ("UIDL", [number]) => :uidl(try number.parse_digits(10))
     ("RETR", [number]) => :retr(try number.parse_digits(10))
+    // No file has as many lines as the largest Size, so a count that's clamped still asks for all.
+    ("TOP", [number, count]) => :top(try number.parse_digits(10), try count.parse_size_clamped())
     ("DELE", [number]) => :dele(try number.parse_digits(10))
     ("NOOP", []) => :noop
     ("RSET", []) => :rset

@@ -4,6 +4,7 @@ import net
 import tasks
 import server/listener { Connection }
 import ./accounts { Translator }
+import ./excerpt { Part }
 import ./leases
 import ./listing { Listing, Message, Row }
 import ./mailbox { InUse, Mailbox }
@@ -12,6 +13,7 @@ import ./protocol { Command }
 import ./wire
 
 const no_such_message = "-ERR no such message"
+const preview_follows = "+OK top of message follows"
 
 // How long a client has, from its greeting, to send the PASS that signs it in.
 const sign_in_limit = 1m
@@ -113,7 +115,16 @@ fn read_login(edit connection: Connection, data: Path) -> (Text, List<u8>)? {
         connection.flush()
         return none
       }
-      :stat | :list_all | :list(_) | :uidl_all | :uidl(_) | :retr(_) | :dele(_) | :noop | :rset => {
+      :stat
+          | :list_all
+          | :list(_)
+          | :uidl_all
+          | :uidl(_)
+          | :retr(_)
+          | :top(_, _)
+          | :dele(_)
+          | :noop
+          | :rset => {
         reply(edit connection, "-ERR sign in first")
       }
     }
@@ -155,10 +166,13 @@ fn answer_until_quit(edit connection: Connection, edit inbox: Mailbox, data: Pat
   // **Marked by DELE alone.**
   claim if succeeds { has_asked_marks(inbox.listing) }
 
-  // RETR sends the message that has had its number since sign-in.
-  claim before send_message(_, _, message) {
-    last next_command returned :retr(number)
+  // RETR and TOP send the part that was asked for, of the message that has had its number since
+  // sign-in.
+  claim before send_message(_, _, message, part) {
+    last next_command returned command
+      and asked_for(command) is some((number, asked_part))
       and (old inbox.listing.messages).get(number - 1) == message
+      and part == asked_part
   }
 
   claim if succeeds { send_message never failed }
@@ -209,7 +223,11 @@ fn answer(edit connection: Connection, edit inbox: Mailbox, command: Command) {
       none => reply(edit connection, no_such_message)
     }
     :retr(number) => match inbox.listing.get(number) {
-      some(message) => send_message(edit connection, inbox, message)
+      some(message) => send_message(edit connection, inbox, message, :whole)
+      none => reply(edit connection, no_such_message)
+    }
+    :top(number, body_lines) => match inbox.listing.get(number) {
+      some(message) => send_message(edit connection, inbox, message, :top(body_lines))
       none => reply(edit connection, no_such_message)
     }
     :dele(number) => {
@@ -223,6 +241,14 @@ fn answer(edit connection: Connection, edit inbox: Mailbox, command: Command) {
     :noop => reply(edit connection, "+OK")
     :quit => {}  // Its reply has to wait for the sign-off.
     :user(_) | :pass(_) => reply(edit connection, "-ERR already signed in")
+  }
+}
+
+spec fn asked_for(command: Command) -> (Int, Part)? {
+  match command {
+    :retr(number) => (number, :whole)
+    :top(number, body_lines) => (number, :top(body_lines))
+    else => none
   }
 }
 
@@ -258,13 +284,14 @@ fn send_list(edit connection: Connection, lines: [Text]) {
   connection.send("+OK {count}\r\n{lines.join("")}{wire.terminator}")
 }
 
-fn send_message(edit connection: Connection, inbox: Mailbox, message: Message) {
-  // It's either refused or announced at its listed size, and then sent from its own file.
-  claim before send_text(_, opened) {
+fn send_message(edit connection: Connection, inbox: Mailbox, message: Message, part: Part) {
+  // It's either refused or sent from its own file, and all of it is announced at its listed size.
+  claim before send_text(_, opened, sent_part) {
     opened.message == message
+      and sent_part == part
       and opened.file.name == inbox.folder.name_of(message.file.name)
       and last reply(_, line) returned _
-      and line == "+OK {message.size} octets"
+      and line == if part is :whole { "+OK {message.size} octets" } else { preview_follows }
   }
 
   claim if succeeds { Mailbox.open_message failed _ or send_text returned _ }
@@ -276,18 +303,26 @@ fn send_message(edit connection: Connection, inbox: Mailbox, message: Message) {
     return reply(edit connection, "-ERR that message can't be read now, sign in again")
   }
 
-  reply(edit connection, "+OK {message.size} octets")
-  _ = send_text(edit connection, file) catch io.Error(e) {
+  match part {
+    :whole => reply(edit connection, "+OK {message.size} octets")
+    :top(_) => reply(edit connection, preview_follows)
+  }
+
+  _ = send_text(edit connection, file, part) catch io.Error(e) {
     // After +OK, hanging up is the only way to say that the message isn't whole.
     Log.line("can't finish sending a message: {e}")
     fail listener.EndReason.aborted
   }
 }
 
-fn send_text(edit connection: Connection, opened: MessageFile) -> Transcript {
+// It reads the file to its end even for a preview, since only the checksum of all of it can show
+// that it's the listed message. Other sessions run at each read.
+fn send_text(edit connection: Connection, opened: MessageFile, part: Part) -> Transcript {
   // **A chapter arrives whole.** A mail program reads back all of the file from what was sent.
   claim every text: List<u8> {
-    if succeeds and io.holds(opened.file.name, text) { wire.delivers(result.sent, text) }
+    if succeeds and part is :whole and io.holds(opened.file.name, text) {
+      wire.delivers(result.sent, text)
+    }
   }
 
   // **Never passed off as whole.** It's only ended once it has turned out to be the listed one.
@@ -306,12 +341,15 @@ fn send_text(edit connection: Connection, opened: MessageFile) -> Transcript {
   claim never uses files except [files.read]
   claim never uses network except [Transcript.send]
 
-  var chunks = opened.chunks(), encoder = wire.Encoder(), transcript = Transcript {}
+  var chunks = opened.chunks(), cutter = excerpt.Cutter(part)
+  var encoder = wire.Encoder(), transcript = Transcript {}
   while chunks.advance() {
     invariant chunks.file.name == opened.file.name and transcript.sent == encoder.output
-    invariant encoder.text == chunks.text and chunks.has_skipped_nothing()
+    invariant if part is :whole { encoder.text == chunks.text }
+    invariant chunks.has_skipped_nothing()
 
-    transcript.send(edit connection, encoder.add(chunks.current()))
+    chunk = chunks.current()
+    transcript.send(edit connection, encoder.add(chunk[..cutter.add(chunk)]))
   }
 
   transcript.send(edit connection, encoder.finish())
