@@ -47,7 +47,7 @@ test "a client is greeted, and may leave without signing in" with scenarios {
 test "a line that's refused leaves the connection open" with scenarios {
   with_server(() => {
     connect("a")
-    for line in ["CAPA", "STLS", "AUTH PLAIN", "APOP ann 00", ""] {
+    for line in ["CAPA 1", "STLS", "AUTH PLAIN", "APOP ann 00", ""] {
       expect ask("a", line) == "-ERR unknown command or wrong arguments"
     }
 
@@ -115,7 +115,7 @@ test "a bad name or password makes no account" with scenarios {
 // ## Signing in
 
 const signed_in = "+OK signed in"
-const locked = "-ERR the mailbox is locked by another session"
+const locked = "-ERR [IN-USE] the mailbox is locked by another session"
 const wrong_password = "-ERR wrong name or password"
 
 // Opens a new connection, and returns the reply to PASS. The server has to hang up after a refusal.
@@ -175,6 +175,21 @@ test "PASS has to follow USER" with scenarios {
     _ = ask("a", "USER ann")
     _ = ask("a", "NOOP")
     expect ask("a", "PASS {password_of("ann")}") == "-ERR send USER first"
+  })
+}
+
+const capabilities = "+OK capabilities follow\r\nTOP\r\nUIDL\r\nUSER\r\nRESP-CODES\r\n."
+
+test "CAPA works at any time, and changes nothing about a sign-in" with scenarios {
+  with_server(() => {
+    connect("a")
+    expect ask("a", "CAPA") == capabilities
+    expect ask("a", "PASS {password_of("ann")}") == "-ERR send USER first"
+    _ = ask("a", "USER ann")
+    for _ in 0..2 { expect ask("a", "CAPA") == capabilities }
+
+    expect ask("a", "PASS {password_of("ann")}") == signed_in
+    expect ask("a", "CAPA") == capabilities
   })
 }
 
@@ -398,6 +413,7 @@ test "strangers who keep talking are dropped after a minute" with scenarios {
   with_server(() => {
     strangers = [
       ("XTND\r\n", "-ERR unknown command or wrong arguments\r\n"),
+      ("CAPA\r\n", "{capabilities}\r\n"),
       ("USER ann\r\n", "+OK now send PASS\r\n"),
       ("x", ""),
     ]
@@ -408,6 +424,7 @@ test "strangers who keep talking are dropped after a minute" with scenarios {
 
 table Chatter | text: Str {
   unknown     | "XTND\r\n"
+  capa        | "CAPA\r\n"
   user        | "USER ann\r\n"
   lone_pass   | "\r\nNOOP\r\nPASS a guess\r\n"
   too_early   | "STAT\r\n"
@@ -1110,7 +1127,7 @@ test "looking at mail changes no file, and marks nothing" with scenarios {
   with_mail(() => {
     before = main_host().run_function(() => io.Folder.open_to_read("data/mail/ann").list())
     sign_in("ann")
-    for command in ["UIDL", "UIDL 1", "TOP 1 0", "TOP 2 9", "RETR 3"] {
+    for command in ["CAPA", "UIDL", "UIDL 1", "TOP 1 0", "TOP 2 9", "RETR 3"] {
       expect ask("ann", command).starts_with("+OK")
     }
 
@@ -1369,6 +1386,7 @@ fn any_line() -> Text {
     "USER ann",
     "PASS guess",
     "CAPA",
+    "XTND",
     "",
     "x".repeat(600),
   )

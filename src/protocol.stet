@@ -1,9 +1,10 @@
-// The commands of POP3 (RFC 1939), and how a line is read as one.
+// The commands of POP3 (RFC 1939, and CAPA from RFC 2449), and how a line is read as one.
 
 // The longest command line, without its line ending. Mail programs keep to 255 bytes (RFC 2449).
 pub const max_line_size = 512
 
 pub type Command =
+  | capa
   | user(name: Text)
   | pass(password: List<u8>)
   | stat
@@ -37,6 +38,7 @@ pub fn parse(line: [u8]) -> Command? {
 
   arguments = (try (rest else []).utf8()).words().list()
   match ((try keyword.utf8()).upper_ascii(), arguments) {
+    ("CAPA", []) => :capa
     ("USER", [name]) => :user(name)
     ("STAT", []) => :stat
     ("LIST", []) => :list_all

@@ -1,5 +1,6 @@
 test "a keyword may be in either case, and spare spaces are ignored" {
   expect parse("user Ann") == :user("Ann")
+  expect parse("capa") == :capa
   expect parse("Stat") == :stat
   expect parse("LIST ") == :list_all
   expect parse("LIST  007 ") == :list(7)
@@ -35,6 +36,7 @@ test "TOP takes a number, and a count that's digits alone" {
 
 test "anything else isn't a command" {
   expect parse(each("", "USER", "USER a b", "PASS", "RETR", "DELE", "STAT 1", "QUIT now")) is none
+  expect parse("CAPA 1") is none
 }
 
 test "only the word QUIT signs off" (line: List<u8>) {

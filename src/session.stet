@@ -15,6 +15,9 @@ import ./wire
 const no_such_message = "-ERR no such message"
 const preview_follows = "+OK top of message follows"
 
+// RESP-CODES tells a mail program that a refusal may begin with a code, as in [IN-USE].
+const capabilities = "+OK capabilities follow\r\nTOP\r\nUIDL\r\nUSER\r\nRESP-CODES\r\n.\r\n"
+
 // How long a client has, from its greeting, to send the PASS that signs it in.
 const sign_in_limit = 1m
 
@@ -102,8 +105,12 @@ fn read_login(edit connection: Connection, data: Path) -> (Text, List<u8>)? {
   var given_name: Text? = none
   loop {
     command = next_command(edit connection, data, none)
-    previous_name = given_name.take()  // PASS has to be the next command after USER.
+    previous_name = given_name.take()  // PASS has to be the next command after USER, but for CAPA.
     match command {
+      :capa => {
+        given_name = previous_name
+        connection.send(capabilities)
+      }
       :user(name) => {
         given_name = name
         reply(edit connection, "+OK now send PASS")
@@ -147,7 +154,7 @@ fn open_mailbox(edit connection: Connection, data: Path, name: Str, password: [u
   connection.flush()
   mailbox.open(data, translator) catch e {
     match e {
-      InUse(_) => fail Refusal { reason: "the mailbox is locked by another session" }
+      InUse(_) => fail Refusal { reason: "[IN-USE] the mailbox is locked by another session" }
       io.Error(failure) => {
         Log.line("can't open a mailbox: {failure}")
         fail Refusal { reason: "can't open the mailbox" }
@@ -238,6 +245,7 @@ fn answer(edit connection: Connection, edit inbox: Mailbox, command: Command) {
       inbox.unmark_all()
       reply(edit connection, "+OK nothing is marked")
     }
+    :capa => connection.send(capabilities)
     :noop => reply(edit connection, "+OK")
     :quit => {}  // Its reply has to wait for the sign-off.
     :user(_) | :pass(_) => reply(edit connection, "-ERR already signed in")
@@ -378,7 +386,7 @@ pub fn send_goodbye(socket: net.Conn, reason: listener.EndReason) {
 }
 
 // Refuses each line that isn't a command, but stays connected, since mail programs try out
-// extensions such as CAPA and do without those that are refused.
+// extensions such as STLS and do without those that are refused.
 fn next_command(edit connection: Connection, data: Path, signed_in: Translator?) -> Command {
   // The command is the first line that is one, so none is skipped or made up.
   claim if succeeds {
