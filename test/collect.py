@@ -87,8 +87,9 @@ def a_replacement_with_the_same_name_size_and_time_is_a_new_message():
         client = sign_in("fay")
         time.sleep(0.02)  # Within one tick of the disk's clock, RETR is reset instead of refused.
         replace()
-        client.sock.sendall(b"RETR 1\r\n")
-        assert client.file.readline().startswith(b"-ERR")
+        for line in [b"RETR 1\r\n", b"TOP 1 0\r\n"]:
+            client.sock.sendall(line)
+            assert client.file.readline().startswith(b"-ERR")
         client.dele(1)
         client.quit()
         assert path.read_bytes() == b"final\n"
@@ -122,6 +123,22 @@ def a_huge_chapter_arrives_whole():
     client = sign_in("di")
     _, received, size = client.retr(1)
     assert received == lines and client.stat() == (1, size)
+
+
+def previews_of_a_huge_chapter_hold_up_nobody():
+    """Each reads 200 MB and sends next to nothing, so it never has to wait for its client."""
+    (add_translator("jo") / "book.eml").write_bytes(b"Subject: Book\n\n" + b"A line.\n" * 25_000_000)
+    add_translator("kim")
+    client, bystander = sign_in("jo"), sign_in("kim")
+    expected = b"+OK top of message follows\r\nSubject: Book\r\n\r\nA line.\r\n.\r\n" * 20
+    with concurrent.futures.ThreadPoolExecutor(1) as pool:
+        client.sock.sendall(b"TOP 1 1\r\n" * 20)
+        previews, answers = pool.submit(client.file.read, len(expected)), 0
+        while not previews.done():
+            bystander.noop()
+            answers += 1
+    assert previews.result() == expected
+    assert answers > 100, "the other session didn't run during each preview"
 
 
 def a_crowded_mailbox_is_emptied():
@@ -186,6 +203,7 @@ run_checks(
     a_file_name_need_not_be_utf8,
     the_data_folder_may_be_a_link_but_a_mailbox_may_not,
     a_huge_chapter_arrives_whole,
+    previews_of_a_huge_chapter_hold_up_nobody,
     a_crowded_mailbox_is_emptied,
     many_translators_collect_at_once,
     a_full_server_can_still_serve_everyone_that_it_let_in,

@@ -93,12 +93,14 @@ def any_lease_at_any_step_delays_its_owner_and_changes_nothing_else():
     folder = add_translator("di")
     add_translator("ed")
     bystander = sign_in("ed")
-    steps = [(f"PASS {PASSWORD}", 1), ("LIST", 4), ("RETR 2", 3), ("DELE 1", 1), ("QUIT", 1)]
+    steps = [(f"PASS {PASSWORD}", 1), ("LIST", 4), ("UIDL", 4), ("RETR 2", 3), ("TOP 2 0", 3),
+             ("DELE 1", 1), ("QUIT", 1)]
 
     def session(revise, held_path=None, held_step=None):
         """Returns the replies, and the files that are left. Staff revise 1.eml after sign-in."""
         for name in ["1.eml", "2.eml"]:
             (folder / name).write_text(f"text of {name}\n")
+            os.utime(folder / name, (1_700_000_000, 1_700_000_000))  # so that the IDs are the same
         client, replies = connect(), []
         client.user("di")
         for step in steps:
