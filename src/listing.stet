@@ -16,7 +16,16 @@ pub data Message {
 // It leaves out the file's name and inode, and fractions of a second, which a rename or a restore
 // from a backup can change.
 pub fn Message.id(self) -> Text {
+  // RFC 1939 allows no other characters, and no more of them.
+  claim 1 <= result.size <= 70 and every byte in result.bytes { byte is '!'..='~' }
+
   "{u64.wrap(@file.stat.modified.seconds).hex(16)}{@checksum.hex(16)}"
+}
+
+// **An ID stands for a text and a time.** Nothing else changes it, and a change to either does.
+pub proof fn same_id_means_same_message(a: Message, b: Message) {
+  claim (a.id() == b.id())
+    == (a.checksum == b.checksum and a.file.stat.modified.seconds == b.file.stat.modified.seconds)
 }
 
 // The message numbered n is `messages[n - 1]`. It keeps its place when it's marked for deletion.

@@ -212,7 +212,24 @@ fn answer(edit connection: Connection, edit inbox: Mailbox, command: Command) {
     any send_rows(_, rows) returned _ { rows == inbox.listing.rows() }
   }
 
-  claim reply.calls.size + send_rows.calls.size <= 1
+  // UIDL gives the IDs of the messages that were listed at sign-in.
+  claim if succeeds and command is :uidl(number) {
+    any reply(_, line) returned _ {
+      line == match inbox.listing.get(number) {
+        some(message) => "+OK {number} {message.id()}"
+        none => no_such_message
+      }
+    }
+  }
+
+  claim if succeeds and command is :uidl_all {
+    any send_ids(_, listing) returned _ { identical(listing, inbox.listing) }
+  }
+
+  claim reply.calls.size + send_rows.calls.size + send_ids.calls.size <= 1
+
+  // **Looking changes nothing.** No command does until QUIT, apart from the marks.
+  claim never uses files except [files.read]
 
   match command {
     :stat => {
@@ -282,6 +299,13 @@ fn send_rows(edit connection: Connection, rows: [Row]) {
 }
 
 fn send_ids(edit connection: Connection, listing: Listing) {
+  // There's a line for each of LIST's rows, with the ID of the message that has that number.
+  claim before send_list(_, sent) {
+    sent.size == listing.rows().size and every index, row in listing.rows() {
+      listing.get(row.number) is some(message) and sent[index] == "{row.number} {message.id()}\r\n"
+    }
+  }
+
   lines = listing.rows().map(row => "{row.number} {listing.messages[row.number - 1].id()}\r\n")
   send_list(edit connection, lines)
 }
