@@ -350,10 +350,11 @@ fn send_message(edit connection: Connection, inbox: Mailbox, message: Message, p
 // It reads the file to its end even for a preview, since only the checksum of all of it can show
 // that it's the listed message. Other sessions run at each read.
 fn send_text(edit connection: Connection, opened: MessageFile, part: Part) -> Transcript {
-  // **A chapter arrives whole.** A mail program reads back all of the file from what was sent.
+  // **A chapter arrives whole.** A mail program reads back all of the file from what was sent, or
+  // for a preview, exactly the lines that it asked for.
   claim every text: List<u8> {
-    if succeeds and part is :whole and io.holds(opened.file.name, text) {
-      wire.delivers(result.sent, text)
+    if succeeds and io.holds(opened.file.name, text) {
+      wire.delivers(result.sent, excerpt.part_of(text, part))
     }
   }
 
@@ -377,7 +378,7 @@ fn send_text(edit connection: Connection, opened: MessageFile, part: Part) -> Tr
   var encoder = wire.Encoder(), transcript = Transcript {}
   while chunks.advance() {
     invariant chunks.file.name == opened.file.name and transcript.sent == encoder.output
-    invariant if part is :whole { encoder.text == chunks.text }
+    invariant cutter.part == part and cutter.text == chunks.text and encoder.text == cutter.kept
     invariant chunks.has_skipped_nothing()
 
     chunk = chunks.current()

@@ -197,3 +197,17 @@ pub proof fn chunks_join_up(previous: u8, first: [u8], second: [u8]) {
 
   if first.size > 0 { chunks_join_up(first[0], first[1..], second) }
 }
+
+// Whether it's all of the text, or its start up to the end of a line.
+pub spec fn is_first_lines_of(start: [u8], text: [u8]) -> Bool {
+  start.is_prefix_of(text) and (start.size == 0 or start.size == text.size or start.last() == '\n')
+}
+
+// A text's first lines arrive just as they do when the rest follows.
+pub proof fn first_lines_arrive_alike(start: [u8], text: [u8]) {
+  require is_first_lines_of(start, text)
+  claim received(start).is_prefix_of(received(text))
+
+  chunks_join_up(line_start, start, text[start.size..])
+  chunks_join_up(line_start, text, ['\n'])
+}
