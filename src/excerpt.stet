@@ -27,8 +27,6 @@ pub fn Cutter.add(edit self, chunk: [u8]) -> Size {
   claim @text == old @text + chunk and @part == old @part
 
   proof chunks_join_up(start_of(@part), @text, chunk)
-  proof starts_right(@part, @text)
-  proof starts_right(@part, @text + chunk)
   size = scan(edit @progress, chunk)
   (@text, @kept) = (proof_only(@text + chunk), proof_only(@kept + chunk[..size]))
   size
@@ -116,10 +114,6 @@ spec fn after_bytes(progress: Progress, text: [u8]) -> Progress {
   after_bytes(after_byte(progress, byte), text[1..])
 }
 
-proof fn starts_right(part: Part, text: [u8]) {
-  claim still_to_send(start_of(part), text) == part_of(text, part)
-}
-
 proof fn one_byte(progress: Progress, text: [u8]) {
   require text.size > 0 and progress is not :in_body(0)
   claim still_to_send(progress, text)
@@ -134,7 +128,6 @@ proof fn chunks_join_up(progress: Progress, first: [u8], second: [u8]) {
     == still_to_send(progress, first + second)
 
   if first.size > 0 and progress is not :in_body(0) {
-    one_byte(progress, first)
     one_byte(progress, first + second)
     chunks_join_up(after_byte(progress, first[0]), first[1..], second)
   }
