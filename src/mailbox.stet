@@ -44,7 +44,9 @@ pub fn open(data: Path, owner: Translator) -> Mailbox {
   }
 
   claim before io.Folder.lock(_, _, is_shared) { not is_shared }
-  claim before io.Folder.list(_, _) { io.Folder.lock returned _ }
+  claim before io.Folder.list(listed, _) {
+    any io.Folder.lock(locked, _, _) returned _ { locked.name == listed.name }
+  }
 
   // Each listed size is one that was measured.
   claim if succeeds {
