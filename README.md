@@ -1,7 +1,8 @@
 # Translator Chapter Mail Drop
 
 A POP3 server (RFC 1939) where translators collect chapters and editors' questions with an ordinary
-mail program. It has USER, PASS, STAT, LIST, RETR, DELE, NOOP, RSET and QUIT, and refuses the rest.
+mail program. It has USER, PASS, STAT, LIST, UIDL, RETR, TOP, DELE, NOOP, RSET, QUIT and CAPA
+(RFC 2449), and refuses the rest.
 
 ## Running it
 `stet build` writes the program to tmp/main. Add a translator, deliver a chapter and start the server:
@@ -37,13 +38,31 @@ Then collect it with a mail program, or from another terminal:
 - **Keep the mail on a local disk.** A disk that stops answering holds up every session.
 - **There's no encryption,** so passwords and chapters cross the network in the clear.
 
+## Leaving mail on the server
+UIDL gives each message an ID, so a mail program that leaves mail for a second computer only downloads
+what it doesn't have. If both check at once, one is refused with `[IN-USE]` and can try again.
+
+- **An ID stands for a file's bytes and its modification time,** in whole seconds. Nothing is stored,
+  so it survives restarts, renames, and a restore from a backup that keeps the times. A revision has a
+  new ID, even with the same name, size and time. An open session keeps the IDs from its sign-in.
+- **To resend an unchanged chapter,** give it a new time, as in `touch data/mail/ann/chapter-1.eml`.
+  That has to be a second that it hasn't had before. A new name, or a copy that keeps the time, isn't
+  enough.
+- **Identical copies** with the same time share an ID, so a mail program may download just one. They
+  keep their own numbers and marks.
+- **A copy or a restore that changes the times** changes the IDs, so everything is downloaded again.
+  Putting back a file's earlier bytes and time brings back its earlier ID.
+- **Bytes are compared by a 64-bit checksum,** which catches accidents, but not a file made to match.
+- **A preview** by TOP reads the whole file on the server, to check that it's still the listed message.
+  So it takes longer for a huge chapter, though other sessions go on meanwhile.
+
 ## What's proved
 The proofs stop at the libraries for files, connections, passwords and checksums.
 - **Removal.** Mail is only removed when the last line that was read says QUIT. The messages picked
   are exactly those whose numbers were given to DELE since the last RSET in that session. A line is
   only taken for QUIT, or for DELE with a number, if it says so, and a plain RSET is never missed.
-- **Numbers.** A session's list of messages never changes, and RETR only sends the message that has
-  had that number since sign-in.
+- **Numbers.** A session's list of messages never changes, and RETR and TOP only send the message that
+  has had that number since sign-in.
 - **Totals.** STAT gives the count and total size of the unmarked messages, and LIST with a number
   gives that message's size. The rows of a full LIST are the unmarked messages, once each and in
   order. Writing those rows out as text is only tested.
@@ -51,6 +70,14 @@ The proofs stop at the libraries for files, connections, passwords and checksums
   program that follows the RFC gets all of the file from the bytes that were sent. It's changed only
   by CR LF line endings, and by an ending for a last line that had none. If the file was the same at
   sign-in, that's the size that was listed and that RETR announced.
+- **IDs.** Two messages have the same ID exactly when they had the same checksum and modification time,
+  in whole seconds, at sign-in. It has 1 to 70 characters from ! to ~. UIDL with a number gives that
+  message's ID, or -ERR if it's marked or there's none. A full UIDL has a line with the right ID for
+  each row of LIST. Joining those lines into a reply is only tested.
+- **Previews.** If a preview finishes, and the file didn't change while it was read, a mail program
+  gets the file up to its first empty line and the lines asked for, or all of it if there are too few.
+  That's the start of what RETR would give it. Reading TOP's arguments is only tested.
+- **Looking.** No command between sign-in and QUIT changes a file.
 - **Signing in.** A mailbox only opens for the name whose password the library has just accepted, and
   the hash that's looked up for a name is the one in its file. The folder is locked, exclusively,
   before it's listed.
@@ -58,10 +85,10 @@ The proofs stop at the libraries for files, connections, passwords and checksums
   read after it arrived, and still held the hash that the session began with.
 
 ## What's checked on every call
-Staff can change a file at any time, so each download and removal compares its inode, size,
+Staff can change a file at any time, so each download, preview and removal compares its inode, size,
 modification time and a 64-bit checksum of its text with those from sign-in. It's proved that no
-download is ended, and no file removed, until that check has passed. It's proved too that each
-checksum is the xxHash of every byte of the file, if that didn't change while it was read. That a
+download or preview is ended, and no file removed, until that check has passed. It's proved too that
+each checksum is the xxHash of every byte of the file, if that didn't change while it was read. That a
 change gives another checksum is only tested: xxHash catches accidents, but not a file made to match.
 It's also proved that a file is only removed if the system didn't then report it open for writing.
 Where the system can't tell, one that staff have opened but not yet written to is removed.
@@ -74,6 +101,9 @@ the instant after the last check would be lost.
   are compared with a plain model.
 - Which files count as messages (not links, pipes, folders, or hidden or unfinished files), and their
   order. That includes collecting mail during a slow copy, whoever owns the file.
+- That an ID survives restarts, renames, a restore and a QUIT that fails, and that a revision has a
+  new one.
+- That a mailbox that's a link is refused.
 - That the files of a name's hash and mail are the right ones, that a wrong password is refused, and
   that no reply tells an outsider about someone's account, mail or session. Timing isn't compared.
 - That a session which has lost access is closed by any line, even one that isn't a command.
@@ -85,8 +115,8 @@ the instant after the last check would be lost.
 - That a full server turns newcomers away or drops silent strangers, and never a translator.
 - That a stranger is closed after a minute, even one that keeps sending or doesn't read, and that
   the minute never cuts off a PASS that came in time or a session that has signed in.
-- The built server with Python's POP3 client: a 200 MB chapter, 20,000 messages, 100 sessions, a full
-  server, and replaced files on a real disk.
+- The built server with Python's POP3 client: a 200 MB chapter, previews of one while another session
+  goes on, 20,000 messages, 100 sessions, a full server, and replaced files on a real disk.
 
 `stet test --scripts` runs all of those. slow/sign_in_minute.py tries the minute on a real clock,
 which takes six minutes. Run it in an empty folder, with tmp/main's full path in PROGRAM and a free
