@@ -40,6 +40,11 @@ def expect_prompt_answer(client):
     assert client.file.readline() == b"+OK\r\n"
 
 
+def wait_for_files_to_close(client):
+    """A download's file is closed just after its last line, and an open file can't be leased."""
+    client.noop()
+
+
 def only_ann_waits_for_her_leased_message():
     folder = add_translator("ann")
     (folder / "1.eml").write_text("one\n")
@@ -63,6 +68,7 @@ def only_ann_waits_for_her_leased_message():
         expect_prompt_answer(bo)
         assert b"locked" in refusal("ann")
     assert [ann.file.readline() for _ in range(3)] == [b"+OK 5 octets\r\n", b"one\r\n", b".\r\n"]
+    wait_for_files_to_close(ann)
 
     with leased(folder / "1.eml") as is_wanted:
         ann.dele(1)
@@ -109,6 +115,8 @@ def any_lease_at_any_step_delays_its_owner_and_changes_nothing_else():
                 send(client, line, is_wanted or (lambda: False))
                 expect_prompt_answer(bystander)
             replies += [client.file.readline() for _ in range(reply_size)]
+            if step != steps[-1]:
+                wait_for_files_to_close(client)
             if step == steps[0]:
                 revise(folder / "1.eml")
         return replies, {path.name: path.read_text() for path in folder.iterdir()}
