@@ -1,7 +1,14 @@
 # Notes
 
 ## Open questions
-None.
+- **Should renaming a note change its ID?** The ticket doesn't mention IDs. It does here, or a corrected
+  subject would hide behind the old ID (rule 9). For the same reason, a .txt file that was collected
+  before there were notes is downloaded once more, now with its headers.
+- **May a note's subject differ from its file's name after a failed QUIT?** The ticket says that it's the
+  name at sign-in. But QUIT renames a file before removing it, and one that's left that way has to keep
+  its ID (rule 9). So the prefix that QUIT adds is left out of the subject. A subject of over 224 bytes
+  doesn't fit beside it, and is then cut short, under a new ID. Removing such a note without renaming it
+  would avoid that, but could lose a revision (rule 2).
 
 ## What must always hold
 1. My mail is only removed when I have marked it and then signed off with QUIT. A dropped
@@ -21,15 +28,23 @@ None.
 10. A preview that finishes is exactly the start of the message that was listed under that number
     and ID.
 11. Looking at my mail never removes or changes it.
+12. Every line of a note reaches me in the body of its message, and none is taken for a header.
+13. A file that isn't a note is sent exactly as it was before there were notes.
 
 ## Other rules
 - Messages are numbered oldest first by modification time, then by file name. One that arrives
   during a session appears in the next, unless it's still held back as unfinished.
 - A replaced file is a new message, and removing a file takes it back. To RETR, TOP and QUIT, one with
   the same text, size, modification time and inode is the same message. That's stricter than an ID.
+- A note is a message file whose name ends in ".txt", in any mix of cases, whatever it holds. It's sent
+  as four header lines, an empty line and its text. Those lines count toward its size, and are its
+  headers for TOP.
+- A note's subject is the bytes of its name at sign-in, less that one ending, with a space for each
+  ASCII control character (0 to 31, and 127). Bytes that aren't UTF-8 are sent as they are.
 - Two messages have the same ID exactly when their files have the same bytes and the same modification
-  time, in whole seconds. Identical copies keep their own numbers and marks. Within a session, a
-  number's ID is the one from sign-in, whatever happens to its file.
+  time, in whole seconds, and either neither is a note or both are notes with the same subject.
+  Identical copies keep their own numbers and marks. Within a session, a number's ID is the one from
+  sign-in, whatever happens to its file.
 - UIDL lists the messages that LIST does, and refuses the numbers that LIST does.
 - TOP sends a message up to and including its first empty line, and then as many lines as were asked
   for. With no empty line, or too few lines, it sends all of it. A line is empty if nothing comes
@@ -48,7 +63,9 @@ None.
   and so is one that the system says is open for writing.
 - QUIT removes marked mail even on a full disk, since that's how to make room.
 - A QUIT that crashes or fails partway may leave some messages that were marked, or their revisions.
-  They're still offered, though their files may be named set-aside-… from then on.
+  They're still offered, though their files may be named set-aside-… from then on. A note is still a
+  note, since it's named "set-aside-", 16 lower-case hex digits, "-", and its subject and ".txt". That
+  prefix is never part of a subject, even if staff wrote it.
 - A name has 1 to 40 ASCII letters, digits or any of `. _ - @`, and can't begin with a period. Its
   case is ignored, and its folder's name is in lower case.
 - A password has at least 8 characters and at most 240 bytes, and can't be one of the most common.
