@@ -1355,6 +1355,63 @@ test "whatever fails during a sign-off, a revision survives under some name" wit
   })
 }
 
+// ## Notes
+
+// What follows a note's subject line.
+const other_headers = "MIME-Version: 1.0\r\nContent-Type: text/plain; charset=utf-8\r\n"
+  + "Content-Transfer-Encoding: 8bit\r\n\r\n"
+
+// A note as a message file that staff could have written by hand.
+fn plain_note(subject: [u8], text: [u8]) -> List<u8> {
+  concat(["Subject: ", subject, "\r\n", other_headers, text])
+}
+
+test "a note is sent with headers, which count toward its size" with scenarios {
+  with_server(() => {
+    deliver("Page 12.txt", "Ann: farm or court?\n")
+    deliver("Call me.TXT", "")
+    deliver("notes.txt.bak", "x\n")
+    deliver(".draft.txt", "x\n")
+    deliver(".txt", "x\n")
+    sign_in("ann")
+    expect ask("ann", "STAT") == "+OK 3 250"
+    expect ask("ann", "LIST") == "+OK 3 messages\r\n1 134\r\n2 113\r\n3 3\r\n."
+    expect ask("ann", "RETR 1")
+      == "+OK 134 octets\r\nSubject: Page 12\r\n{other_headers}Ann: farm or court?\r\n."
+    expect ask("ann", "RETR 2") == "+OK 113 octets\r\nSubject: Call me\r\n{other_headers}."
+    expect ask("ann", "RETR 3") == "+OK 3 octets\r\nx\r\n."
+    expect read_file("data/mail/ann/Page 12.txt") == "Ann: farm or court?\n"
+  })
+}
+
+test "any note is sent and previewed as a plain model says" (bytes: List<Awkward>) with scenarios {
+  with_server(() => {
+    text = bytes.map(awkward => awkward.byte)
+    deliver("a\r\n.\r\n\r\nb.txt", text)
+    message = plain_note("a  .    b", text)
+    sign_in("ann")
+    expect write_bytes("ann", "RETR 1\r\n", 5s).bytes() == plain_reply(message)
+    for count in [0, 1, 2, 3, Int.max_value()] {
+      expect write_bytes("ann", "TOP 1 {count}\r\n", 5s).bytes() == plain_preview(message, count)
+    }
+  })
+}
+
+test "a note that's renamed during a session gets its new subject in the next" with scenarios {
+  with_server(() => {
+    deliver("Page 12.txt", "farm?\n")
+    sign_in("ann")
+    rename("Page 12.txt", "Page 121.txt")
+    expect ask("ann", "LIST 1") == "+OK 1 120"
+    for command in ["RETR 1", "TOP 1 0"] { expect ask("ann", command) == cannot_read }
+
+    mark(1)
+    sign_off("ann")
+    expect collect_all() == [plain_reply(plain_note("Page 121", "farm?\n")).utf8_lossy()]
+    expect files_left() == []
+  })
+}
+
 // ## Losing access
 
 test "whoever signed in with a stolen password is shut out once it's changed" with scenarios {

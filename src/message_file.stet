@@ -8,6 +8,7 @@ import io
 import xxh
 import ./leases
 import ./listing { Message }
+import ./note
 import ./wire
 
 const max_chunk_size = 256 << 10
@@ -16,10 +17,11 @@ const max_chunk_size = 256 << 10
 const max_copy_pause = 1m
 
 pub fn measure(folder: io.Folder, entry: io.Entry) -> Message {
-  // **At the size that was listed.** It's the size at which all of the file's text will arrive.
+  // **At the size that was listed.** It's the size at which all of the file's text will arrive,
+  // with its heading if it's a note.
   claim every text: List<u8> {
     if succeeds and io.holds(folder.name_of(entry.name), text) {
-      result.size == wire.received(text).size
+      result.size == wire.received(note.heading(entry.name) + text).size
     }
   }
 
@@ -35,8 +37,10 @@ pub fn measure(folder: io.Folder, entry: io.Entry) -> Message {
 
   changed = file_details.metadata_of(file).changed
   var chunks = Chunks(file, entry.stat, expected: none), counter = wire.Counter()
+  heading = note.heading(entry.name)
+  counter.add(heading)
   while chunks.advance() {
-    invariant chunks.file.name == file.name and counter.text == chunks.text
+    invariant chunks.file.name == file.name and counter.text == heading + chunks.text
     invariant chunks.has_skipped_nothing()
 
     counter.add(chunks.current())

@@ -9,6 +9,7 @@ import ./leases
 import ./listing { Listing, Message, Row }
 import ./mailbox { InUse, Mailbox }
 import ./message_file { MessageFile }
+import ./note
 import ./protocol { Command }
 import ./wire
 
@@ -351,10 +352,13 @@ fn send_message(edit connection: Connection, inbox: Mailbox, message: Message, p
 // that it's the listed message. Other sessions run at each read.
 fn send_text(edit connection: Connection, opened: MessageFile, part: Part) -> Transcript {
   // **A chapter arrives whole.** A mail program reads back all of the file from what was sent, or
-  // for a preview, exactly the lines that it asked for.
+  // for a preview, exactly the lines that it asked for. A note's heading comes first.
   claim every text: List<u8> {
     if succeeds and io.holds(opened.file.name, text) {
-      wire.delivers(result.sent, excerpt.part_of(text, part))
+      wire.delivers(
+        result.sent,
+        excerpt.part_of(note.heading(opened.message.file.name) + text, part),
+      )
     }
   }
 
@@ -376,9 +380,12 @@ fn send_text(edit connection: Connection, opened: MessageFile, part: Part) -> Tr
 
   var chunks = opened.chunks(), cutter = excerpt.Cutter(part)
   var encoder = wire.Encoder(), transcript = Transcript {}
+  heading = note.heading(opened.message.file.name)
+  transcript.send(edit connection, encoder.add(heading[..cutter.add(heading)]))
   while chunks.advance() {
     invariant chunks.file.name == opened.file.name and transcript.sent == encoder.output
-    invariant cutter.part == part and cutter.text == chunks.text and encoder.text == cutter.kept
+    invariant cutter.part == part and encoder.text == cutter.kept
+    invariant cutter.text == heading + chunks.text
     invariant chunks.has_skipped_nothing()
 
     chunk = chunks.current()
