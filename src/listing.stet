@@ -1,6 +1,8 @@
 // The messages of one session, and their numbers. Nothing here touches the disk.
 import io
 import system
+import xxh
+import ./note
 
 pub data Message {
   file: io.Entry,  // as it was at sign-in
@@ -14,18 +16,26 @@ pub data Message {
 // written would have every translator download all their mail again.
 //
 // It leaves out the file's name and inode, and fractions of a second, which a rename or a restore
-// from a backup can change.
+// from a backup can change. But a note's subject is part of the message, so that's in its ID.
 pub fn Message.id(self) -> Text {
   // RFC 1939 allows no other characters, and no more of them.
   claim 1 <= result.size <= 70 and every byte in result.bytes { byte is '!'..='~' }
 
-  "{u64.wrap(@file.stat.modified.seconds).hex(16)}{@checksum.hex(16)}"
+  file_id = "{u64.wrap(@file.stat.modified.seconds).hex(16)}{@checksum.hex(16)}"
+  heading = note.heading(@file.name)
+  if heading.is_empty() { file_id } else { "{file_id}{xxh.xxh64(heading).hex(16)}" }
 }
 
-// **An ID stands for a text and a time.** Nothing else changes it, and a change to either does.
+// **An ID stands for a text, a time and a note's subject.** Nothing else changes it, and a change
+// to any of them does.
 pub proof fn same_id_means_same_message(a: Message, b: Message) {
+  spec a_heading = note.heading(a.file.name)
+  spec b_heading = note.heading(b.file.name)
   claim (a.id() == b.id())
-    == (a.checksum == b.checksum and a.file.stat.modified.seconds == b.file.stat.modified.seconds)
+    == (a.checksum == b.checksum
+      and a.file.stat.modified.seconds == b.file.stat.modified.seconds
+      and (a_heading.size == 0) == (b_heading.size == 0)
+      and xxh.xxh64_spec(a_heading, 0) == xxh.xxh64_spec(b_heading, 0))
 }
 
 // The message numbered n is `messages[n - 1]`. It keeps its place when it's marked for deletion.

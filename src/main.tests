@@ -1412,6 +1412,52 @@ test "a note that's renamed during a session gets its new subject in the next" w
   })
 }
 
+// The first 32 digits are those of any file. The rest is the XXH64 of the heading.
+test "a note's ID is written as it always was" with scenarios {
+  with_server(() => {
+    deliver("Page 12.txt", "abc")
+    set_time("Page 12.txt", 1_700_000_000)
+    sign_in("ann")
+    expect id_of(1) == "000000006553f10044bc2cf5ad770999deb0e50b85cbada3"
+  })
+}
+
+test "a rename changes an ID just when it changes what's sent" with scenarios {
+  with_server(() => {
+    names = ["a b.txt", "a b.TXT", "a\tb.txt", "A b.txt", "a b.txt.txt", "a b.eml", "a b"]
+    var seen = List<(Text, Text)>()
+    deliver(".new", each("", "farm?\n"))
+    for name in names {
+      rename(files_left()[0], name)
+      sign_in("ann")
+      seen.push((id_of(1), ask("ann", "RETR 1")))
+      sign_off("ann")
+    }
+
+    expect Set.of(seen.map(((id, _)) => id)).size == 4
+    for (id, sent) in seen {
+      for (other_id, other_sent) in seen { expect (id == other_id) == (sent == other_sent) }
+    }
+  })
+}
+
+test "a note that's revised or resent under the same subject gets a new ID" with scenarios {
+  with_server(() => {
+    deliver("Page 12.txt", "farm?\n")
+    sign_in("ann")
+    before = id_of(1)
+    sign_off("ann")
+    if each(false, true) {
+      revise_unseen("Page 12.txt", "yard?\n")
+    } else {
+      set_time("Page 12.txt", 1)
+    }
+
+    sign_in("ann")
+    expect id_of(1) != before
+  })
+}
+
 // ## Losing access
 
 test "whoever signed in with a stolen password is shut out once it's changed" with scenarios {
