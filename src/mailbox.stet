@@ -1,12 +1,12 @@
 // A translator's mail on disk. It's the folder mail/NAME in the data folder, with a file for each
 // message.
-import codec
 import io
 import tasks
 import ./accounts { Name, Translator }
 import ./leases
 import ./listing { Listing, Message }
 import ./message_file { MessageFile, measure }
+import ./note
 
 // Staff may share the server's group, but this machine's other users have no business in there.
 const folder_mode = 0o770
@@ -127,7 +127,8 @@ pub fn Mailbox.sign_off(take self) -> Bool {
 
 // If staff have replaced the file, the marked message is already gone, and the new one is unread.
 // So that they can't replace it between the check and the removal, it first gets a name that they
-// don't use. That isn't a hidden one, so a file that a crash leaves there is still a message.
+// don't use. That isn't a hidden one, so a file that a crash leaves there is still a message,
+// and the same one.
 fn remove_unless_changed(folder: io.Folder, message: Message) {
   claim before remove_if_same(_, _, removed) { removed == message }
   claim before io.Folder.rename(_, from, to) {
@@ -141,7 +142,7 @@ fn remove_unless_changed(folder: io.Folder, message: Message) {
   claim never uses files except [remove_if_same, io.Folder.rename, io.Folder.rename_new]
 
   name = message.file.name
-  aside = "set-aside-{codec.hex(Random.bytes(8))}"
+  aside = note.set_aside_name(name, Random.bytes(8))
   folder.rename(name, aside, durable: false) catch e {
     match e.reason {
       :missing => {}

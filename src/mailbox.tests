@@ -69,6 +69,27 @@ test "a revision that was left set aside isn't replaced by the next file that's 
   expect folder.list_names().map(name => folder.read_text(name)) == ["revised\n"]
 }
 
+test "a note that's left set aside is still a note, however often that happens" {
+  folder = io.Folder.open_to_edit("ann")
+  (title, subject) = each(
+    ("Page 12", "Page 12"),
+    ("x".repeat(224), "x".repeat(224)),
+    ("x".repeat(251), "x".repeat(224)),
+    ("€".repeat(83), "€".repeat(74)),
+  )
+  folder.rename("1.eml", "{title}.TXT")
+  for round in 0..3 {
+    listed = measure(folder, folder.list()[0])
+    folder.save(listed.file.name, "revision {round}\n")
+    FileControl.rename_new_in.answer_next(:failed(:other))
+    expect remove_unless_changed(folder, listed) fails _
+
+    left = folder.list_names()[0]
+    expect left.starts_with("set-aside-") and left.size <= 255
+    expect note.heading(left).starts_with("Subject: {subject}\r\n")
+  }
+}
+
 test "a revision of one byte is kept, on either side of any chunk's edge" {
   chunk = 256 << 10
   size = each(1, 33, chunk - 1, chunk, chunk + 1, 2 * chunk, 2 * chunk + 33)

@@ -1458,6 +1458,45 @@ test "a note that's revised or resent under the same subject gets a new ID" with
   })
 }
 
+test "whatever fails during a sign-off, a note that's left has the same text and ID"
+    with scenarios {
+  with_server(() => {
+    deliver("Page 12.TXT", "Ann: farm or court?\n")
+    sign_in("ann")
+    (sent, id) = (ask("ann", "RETR 1"), id_of(1))
+    mark(1)
+    _ = simulate(() => send("ann", "QUIT\r\n"))
+    power_loss()
+    start([])
+    expect try_sign_in("b", "ann", password_of("ann")) == signed_in
+    for number in 1..=files_left().size {
+      expect (ask("b", "RETR {number}"), id_of(number, "b")) == (sent, id)
+    }
+  })
+}
+
+test "a note with the longest name is removed, but not a revision that races that" with scenarios {
+  with_server(() => {
+    name = "{"€".repeat(83)}ab.txt"
+    deliver(name, "farm?\n")
+    expect collect_all().size == 1
+    expect files_left() == []
+
+    deliver(name, "farm?\n")
+    sign_in("ann")
+    mark(1)
+    _ = simulate(only: [], () => {
+      tasks.all(
+        () => sign_off("ann"),
+        () => main_host().run_function(() => io.save("data/mail/ann/{name}", "yard?\n")),
+      )
+    })
+
+    expect files_left() == [name]
+    expect read_file("data/mail/ann/{name}") == "yard?\n"
+  })
+}
+
 // ## Losing access
 
 test "whoever signed in with a stolen password is shut out once it's changed" with scenarios {

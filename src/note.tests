@@ -23,3 +23,25 @@ test "a name that isn't UTF-8 isn't converted" {
   name = system.decode_file_name(concat([title, ".txt"]))
   expect subject_line(name) == concat(["Subject: ", title])
 }
+
+test "only the very prefix that QUIT adds is left out of a subject" {
+  expect subject_line("set-aside-0123456789abcdef-Page 12.txt") == "Subject: Page 12"
+  title = each(
+    "set-aside-",
+    "set-aside-chapters for now-2",
+    "set-aside-0123456789abcdef",
+    "set-aside-0123456789abcde-a",
+    "set-aside-0123456789abcdef0-a",
+    "set-aside-0123456789ABCDEF-a",
+    "set-aside-0123456789abcdeß-a",
+    "a set-aside-0123456789abcdef-a",
+  )
+  expect subject_line("{title}.txt") == "Subject: {title}"
+}
+
+test "setting a file aside doesn't change its heading" (start: List<u8>, random: [u8; 8]) {
+  prefix = "set-aside-0123456789abcdef-".repeat(each(0..=2))
+  name =
+    "{prefix}{system.decode_file_name(start.first_items(40))}{each("", ".txt", ".TxT", ".eml")}"
+  expect heading(set_aside_name(name, random)) == heading(name)
+}
