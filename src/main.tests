@@ -1588,14 +1588,22 @@ fn Model.find(self, number: Int) -> Text? {
 // Every message has its own text and size.
 fn text_of(name: Str) -> Text { "{name}\r\n".repeat(name.size) }
 
+fn is_note(name: Str) -> Bool { name.ends_with(".txt") }
+
+fn headers_of(name: Str) -> Text {
+  if is_note(name) { "Subject: {name.trim_suffix(".txt")}\r\n{other_headers}" } else { "" }
+}
+
+fn message_of(name: Str) -> Text { headers_of(name) + text_of(name) }
+
 fn Model.expect_listing(self) {
   var lines = "", id_lines = "", count = 0, total = 0
   for index, name in @numbered {
     if @marked.has(name) { continue }
-    lines.add("{index + 1} {text_of(name).size}\r\n")
+    lines.add("{index + 1} {message_of(name).size}\r\n")
     id_lines.add("{index + 1} {@ids.get(name) else panic("it was given one at sign-in")}\r\n")
     count += 1
-    total += text_of(name).size
+    total += message_of(name).size
   }
 
   expect ask("ann", "STAT") == "+OK {count} {total}"
@@ -1603,8 +1611,10 @@ fn Model.expect_listing(self) {
   expect ask("ann", "UIDL").cut('\n').1 == "{id_lines}."
 }
 
+// Every other one is a note.
 fn Model.arrive(edit self) {
-  name = "m".repeat((@on_disk.last()?.size else 0) + 1)
+  length = (@on_disk.last()?.count("m") else 0) + 1
+  name = "m".repeat(length) + if length % 2 == 0 { ".txt" } else { "" }
   deliver(name, text_of(name))
   @on_disk.push(name)
 }
@@ -1619,12 +1629,13 @@ fn Model.take_step(edit self, step: Step) {
     }
     :retr(number) => {
       expect ask("ann", "RETR {number}") == match @find(number) {
-        some(name) => "+OK {text_of(name).size} octets\r\n{text_of(name)}."
+        some(name) => "+OK {message_of(name).size} octets\r\n{message_of(name)}."
         none => "-ERR no such message"
       }
     }
     :top(number) => {
       expect ask("ann", "TOP {number} 0") == match @find(number) {
+        some(name) if is_note(name) => "{top_follows}{headers_of(name)}."
         some(name) => "{top_follows}{text_of(name)}."
         none => "-ERR no such message"
       }

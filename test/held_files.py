@@ -6,10 +6,12 @@ import os
 import pathlib
 import select
 import signal
+import subprocess
 import sys
 import time
 
-from helpers import PASSWORD, PORT, add_translator, connect, refusal, run_checks, server, sign_in
+from helpers import (PASSWORD, PORT, PROGRAM, add_translator, connect, refusal, run_checks, server,
+                     sign_in)
 
 if not hasattr(fcntl, "F_SETLEASE"):
     pathlib.Path(os.environ["SKIP_FILE"]).write_text("only Linux has leases")
@@ -159,9 +161,34 @@ def a_lease_does_not_hold_up_a_shutdown_or_cost_a_message():
     assert os.listdir(folder) == ["1.eml"]
 
 
+def a_note_is_the_same_message_after_a_kill_during_its_removal():
+    """The lease holds QUIT at the point where the file has been set aside."""
+    path = add_translator("hal") / "Page 12.txt"
+    path.write_text("Ann: farm or court?\n")
+    command = [PROGRAM, "serve", "--listen", f"127.0.0.1:{PORT + 2}"]
+    with contextlib.ExitStack() as stack:
+        doomed = stack.enter_context(subprocess.Popen(command, stdout=subprocess.PIPE))
+        stack.callback(doomed.kill)
+        assert doomed.stdout.readline().startswith(b"listening on")
+        client = sign_in("hal", PORT + 2)
+        before = client.retr(1), client.uidl(1)
+        client.dele(1)
+        with leased(path) as is_wanted:
+            send(client, "QUIT", is_wanted)
+            stack.close()
+    assert not path.exists()
+
+    client = sign_in("hal")
+    assert (client.retr(1), client.uidl(1)) == before
+    client.dele(1)
+    client.quit()
+    assert os.listdir(path.parent) == []
+
+
 run_checks(
     only_ann_waits_for_her_leased_message,
     any_lease_at_any_step_delays_its_owner_and_changes_nothing_else,
     a_crowd_can_wait_for_leases_at_once,
     a_lease_does_not_hold_up_a_shutdown_or_cost_a_message,
+    a_note_is_the_same_message_after_a_kill_during_its_removal,
 )

@@ -1,4 +1,4 @@
-"""What the scripts share: starting the built server, and signing in to it."""
+"""What the scripts share: starting the built server, signing in and talking to it."""
 import contextlib
 import os
 import pathlib
@@ -48,6 +48,31 @@ def refusal(*arguments, **options):
     except poplib.error_proto as error:
         return error.args[0]
     raise AssertionError("the sign-in wasn't refused")
+
+
+def ask(client, line):
+    client.sock.sendall(f"{line}\r\n".encode())
+    return client.file.readline()
+
+
+def fetch(client, line):
+    """Returns the bytes between +OK and the closing period."""
+    assert ask(client, line).startswith(b"+OK"), line
+    lines = []
+    while (received := client.file.readline()) != b".\r\n":
+        assert received, "the connection was closed"
+        lines.append(received)
+    return b"".join(lines)
+
+
+def expect_refused(client, *lines):
+    for line in lines:
+        assert ask(client, line).startswith(b"-ERR"), line
+
+
+def write(path, text, seconds):
+    path.write_bytes(text)
+    os.utime(path, (seconds, seconds))
 
 
 def run_checks(*checks):

@@ -9,27 +9,8 @@ import re
 import shutil
 import time
 
-from helpers import PASSWORD, PORT, add_translator, connect, refusal, server, sign_in
-
-
-def ask(client, line):
-    client.sock.sendall(f"{line}\r\n".encode())
-    return client.file.readline()
-
-
-def fetch(client, line):
-    """Returns the bytes between +OK and the closing period."""
-    assert ask(client, line).startswith(b"+OK"), line
-    lines = []
-    while (received := client.file.readline()) != b".\r\n":
-        assert received, "the connection was closed"
-        lines.append(received)
-    return b"".join(lines)
-
-
-def expect_refused(client, *lines):
-    for line in lines:
-        assert ask(client, line).startswith(b"-ERR"), line
+from helpers import (PASSWORD, PORT, add_translator, ask, connect, expect_refused, fetch, refusal,
+                     server, sign_in, write)
 
 
 def ids(client):
@@ -37,11 +18,6 @@ def ids(client):
     rows = fetch(client, "UIDL")
     assert re.fullmatch(rb"(\d+ [!-~]{1,70}\r\n)*", rows), rows
     return {int(number): id for number, id in map(bytes.split, rows.splitlines())}
-
-
-def write(path, text, seconds):
-    path.write_bytes(text)
-    os.utime(path, (seconds, seconds))
 
 
 def copy_to_the_second(source, target):
