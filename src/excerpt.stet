@@ -150,3 +150,26 @@ proof fn top_ends_with_a_line(text: [u8], count: Int) {
     top_ends_with_a_line(text[end + 1..], count - 1)
   }
 }
+
+// Whether it ends with an empty line, and no other line begins with a CR or an LF.
+pub spec fn is_headers(lines: [u8]) -> Bool {
+  end = lines.size - 2
+  end >= 0
+    and lines[end] == '\r'
+    and lines[end + 1] == '\n'
+    and (end == 0 or lines[end - 1] == '\n')
+    and every at in 0..end {
+      if at == 0 or lines[at - 1] == '\n' { lines[at] is not '\r' | '\n' }
+    }
+}
+
+// Whatever follows such headers is the body.
+pub proof fn body_follows(headers: [u8], text: [u8]) {
+  require is_headers(headers)
+  claim part_of(headers + text, :top(0)) == headers
+
+  end = headers.find('\n') else return
+  prove (headers + text).find('\n') == end
+  prove (headers + text)[end + 1..] == headers[end + 1..] + text
+  if headers.size > 2 { body_follows(headers[end + 1..], text) }
+}

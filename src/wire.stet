@@ -211,3 +211,29 @@ pub proof fn first_lines_arrive_alike(start: [u8], text: [u8]) {
   chunks_join_up(line_start, start, text[start.size..])
   chunks_join_up(line_start, text, ['\n'])
 }
+
+// Whether each LF in it has its CR.
+pub spec fn has_only_crlf(previous: u8, text: [u8]) -> Bool {
+  every at, byte in text {
+    if byte == '\n' {
+      (if at == 0 { previous } else { text[at - 1] }) == '\r'
+    }
+  }
+}
+
+// Lines that end in CR LF arrive as they are, and make no difference to the text that follows.
+pub proof fn arrives_after(lines: [u8], text: [u8]) {
+  require has_only_crlf('\n', lines) and lines.last() == '\n'
+  claim received(lines + text) == lines + received(text)
+
+  crlf_is_kept(line_start, lines)
+  chunks_join_up(line_start, lines, text)
+  chunks_join_up(line_start, lines, text + ['\n'])
+}
+
+proof fn crlf_is_kept(previous: u8, text: [u8]) {
+  require has_only_crlf(previous, text)
+  claim with_crlf(previous, text) == text
+
+  if text.size > 0 { crlf_is_kept(text[0], text[1..]) }
+}
