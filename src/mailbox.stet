@@ -135,6 +135,9 @@ fn remove_unless_changed(folder: io.Folder, message: Message) {
     from == message.file.name and to.starts_with("set-aside-")
   }
 
+  // A note that's left under that name is still a note.
+  claim before io.Folder.rename(_, from, to) { note.is_note(to) == note.is_note(from) }
+
   // A durable rename opens the file, so a lease would stop every session. `sign_off` syncs later.
   claim before io.Folder.rename(_, _, _, durable) { not durable }
   claim before io.Folder.rename_new(_, _, _, durable) { not durable }

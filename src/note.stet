@@ -46,6 +46,7 @@ const max_aside_title = 255 - (aside_start.size + aside_digits + 1) - ending.siz
 pub fn set_aside_name(file_name: Str, random: [u8]) -> Text {
   require random.size * 2 == aside_digits
   claim is_note(result) == is_note(file_name)
+  claim if title_of(file_name) is some(title) and title.size <= 224 { title_of(result) == title }
 
   prefix = "{aside_start}{codec.hex(random)}"
   title = title_of(file_name) else return prefix
@@ -61,7 +62,7 @@ fn strip_aside_prefix(stem: Str) -> Str? {
 
 // ## What's proved
 
-spec fn is_note(file_name: [u8]) -> Bool {
+pub spec fn is_note(file_name: [u8]) -> Bool {
   end = file_name.size
   end >= 4
     and file_name[end - 4] == '.'
