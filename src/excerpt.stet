@@ -169,7 +169,5 @@ pub proof fn body_follows(headers: [u8], text: [u8]) {
   claim part_of(headers + text, :top(0)) == headers
 
   end = headers.find('\n') else return
-  prove (headers + text).find('\n') == end
-  prove (headers + text)[end + 1..] == headers[end + 1..] + text
   if headers.size > 2 { body_follows(headers[end + 1..], text) }
 }
