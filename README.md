@@ -21,12 +21,12 @@ Then collect it with a mail program, or from another terminal:
   data/accounts/NAME, and removing that file closes the account. A new password or a closed account
   ends an open session at its next line, and nothing that it marked is removed. If it stays silent,
   it keeps the lock until the idle limit.
-- **Delivery.** Each file in data/mail/NAME is one message, with its headers, and with LF or CR LF
-  line endings. Names that begin with a period are ignored. **Staff have to copy a file in under
-  such a name and then rename it,** for a revision too. If they forget, a plain copy is held back
-  until it's closed on Linux, on a local disk, if the server's user owns the file or is root.
-  Otherwise every file is held back until a minute after its last write, so a plain copy that stalls
-  for longer than that can be collected in part, and lost.
+- **Delivery.** Each file in data/mail/NAME is one message, with LF or CR LF line endings, and with
+  its headers unless it's a note. Names that begin with a period are ignored. **Staff have to copy a
+  file in under such a name and then rename it,** for a revision too. If they forget, a plain copy is
+  held back until it's closed on Linux, on a local disk, if the server's user owns the file or is
+  root. Otherwise every file is held back until a minute after its last write, so a plain copy that
+  stalls for longer than that can be collected in part, and lost.
 - **A mailbox can't be a link** to another place. `set-password` and sign-in both refuse one, even
   if it leads to a folder inside data/mail. The data folder itself may be a link.
 - **Options.** `--data DIR` chooses another folder. `--idle-limit 30m` changes how long a client may
@@ -38,21 +38,49 @@ Then collect it with a mail program, or from another terminal:
 - **Keep the mail on a local disk.** A disk that stops answering holds up every session.
 - **There's no encryption,** so passwords and chapters cross the network in the clear.
 
+## Sending a note
+A file whose name ends in .txt, in any mix of cases, is a note, and needs no headers:
+
+    echo 'Ann: is Hof a farm or a court here?' > data/mail/ann/.note
+    mv data/mail/ann/.note 'data/mail/ann/Page 12.txt'
+
+The file stays as it is, and Ann gets this:
+
+    Subject: Page 12
+    MIME-Version: 1.0
+    Content-Type: text/plain; charset=utf-8
+    Content-Transfer-Encoding: 8bit
+
+    Ann: is Hof a farm or a court here?
+
+- **A note's name and its text have to be UTF-8,** since the server converts nothing.
+- **The subject is the name without its ending,** with a space for each ASCII control character. To
+  correct it, rename the file. From the next sign-in the note has the new subject and a new ID, so
+  it's downloaded again.
+- **Only the name decides.** Headers in a note's text arrive in its body, so give a file that has its
+  own another ending, such as .eml.
+- **A QUIT that fails** may leave a note with "set-aside-", 16 hex digits and "-" before its name.
+  That's no part of the subject, and the note keeps its ID. But a subject of over 224 bytes is then
+  cut short, and gets a new ID.
+
 ## Leaving mail on the server
 UIDL gives each message an ID, so a mail program that leaves mail for a second computer only downloads
 what it doesn't have. If both check at once, one is refused with `[IN-USE]` and can try again.
 
-- **An ID stands for a file's bytes and its modification time,** in whole seconds. Nothing is stored,
-  so it survives restarts, renames, and a restore from a backup that keeps the times. A revision has a
-  new ID, even with the same name, size and time. An open session keeps the IDs from its sign-in.
+- **An ID stands for a file's bytes and its modification time,** in whole seconds, and for a note's
+  subject. Nothing is stored, so it survives restarts, a restore from a backup that keeps the times,
+  and any rename that doesn't change what's sent. A revision has a new ID, even with the same name,
+  size and time. An open session keeps the IDs from its sign-in. A .txt file that was collected before
+  the server had notes is downloaded once more, now with its headers.
 - **To resend an unchanged chapter,** give it a new time, as in `touch data/mail/ann/chapter-1.eml`.
   That has to be a second that it hasn't had before. A new name, or a copy that keeps the time, isn't
   enough.
 - **Identical copies** with the same time share an ID, so a mail program may download just one. They
-  keep their own numbers and marks.
+  keep their own numbers and marks. Notes with different subjects aren't identical.
 - **A copy or a restore that changes the times** changes the IDs, so everything is downloaded again.
   Putting back a file's earlier bytes and time brings back its earlier ID.
-- **Bytes are compared by a 64-bit checksum,** which catches accidents, but not a file made to match.
+- **Bytes and subjects are compared by a 64-bit checksum,** which catches accidents, but not a file
+  made to match.
 - **A preview** by TOP reads the whole file on the server, to check that it's still the listed message.
   So it takes longer for a huge chapter, though other sessions go on meanwhile.
 
@@ -68,15 +96,20 @@ The proofs stop at the libraries for files, connections, passwords and checksums
   order. Writing those rows out as text is only tested.
 - **Whole chapters.** If a download finishes, and the file didn't change while it was read, a mail
   program that follows the RFC gets all of the file from the bytes that were sent. It's changed only
-  by CR LF line endings, and by an ending for a last line that had none. If the file was the same at
-  sign-in, that's the size that was listed and that RETR announced.
+  by CR LF line endings, by an ending for a last line that had none, and by a note's added lines. If
+  the file was the same at sign-in, that's the size that was listed and that RETR announced.
+- **Notes.** Lines are added exactly when the name ends in .txt, in any mix of cases. They're the four
+  headers and an empty line, with no ASCII control character in the subject. Whatever the name and the
+  text, the headers end there, and all of the text follows as the body. A note that QUIT sets aside is
+  still a note, and no other file becomes one. How a subject is spelled is only tested.
 - **IDs.** Two messages have the same ID exactly when they had the same checksum and modification time,
-  in whole seconds, at sign-in. It has 1 to 70 characters from ! to ~. UIDL with a number gives that
-  message's ID, or -ERR if it's marked or there's none. A full UIDL has a line with the right ID for
-  each row of LIST. Joining those lines into a reply is only tested.
+  in whole seconds, at sign-in, and either neither is a note or both are notes whose headers have the
+  same checksum. It has 1 to 70 characters from ! to ~. UIDL with a number gives that message's ID, or
+  -ERR if it's marked or there's none. A full UIDL has a line with the right ID for each row of LIST.
+  Joining those lines into a reply is only tested.
 - **Previews.** If a preview finishes, and the file didn't change while it was read, a mail program
-  gets the file up to its first empty line and the lines asked for, or all of it if there are too few.
-  That's the start of what RETR would give it. Reading TOP's arguments is only tested.
+  gets the message up to its first empty line and the lines asked for, or all of it if there are too
+  few. That's the start of what RETR would give it. Reading TOP's arguments is only tested.
 - **Looking.** No command between sign-in and QUIT changes a file.
 - **Signing in.** A mailbox only opens for the name whose password the library has just accepted, and
   the hash that's looked up for a name is the one in its file. The folder is locked, exclusively,
@@ -101,8 +134,8 @@ the instant after the last check would be lost.
   are compared with a plain model.
 - Which files count as messages (not links, pipes, folders, or hidden or unfinished files), and their
   order. That includes collecting mail during a slow copy, whoever owns the file.
-- That an ID survives restarts, renames, a restore and a QUIT that fails, and that a revision has a
-  new one.
+- That an ID survives restarts, a restore, a QUIT that fails and renames that don't change what's
+  sent, and that a revision or a corrected subject has a new one.
 - That a mailbox that's a link is refused.
 - That the files of a name's hash and mail are the right ones, that a wrong password is refused, and
   that no reply tells an outsider about someone's account, mail or session. Timing isn't compared.
