@@ -1,0 +1,53 @@
+# Reviews
+
+## 2027-01-06, at 20bcce2
+Two small bugs, both seen in the built server. Neither lost unread mail.
+
+### Bugs, worst first
+1. **Restoring a mailbox's folder during a session lets a second session in.**
+   - Input: Ann has 1.eml and 2.eml. Run `cp -a data/mail/ann backup`. She signs in and sends `DELE 1`.
+     Run `mv data/mail/ann old && cp -a backup data/mail/ann`. She signs in on a second connection, and
+     then sends `QUIT` on the first.
+   - Right answer: the two sessions are never both signed in. SPEC.md says that a session locks its
+     mailbox against a second sign-in, as does rule 6 in NOTES.md. README.md speaks of restoring
+     backups, and doesn't say to stop the server first.
+   - What it did: the second PASS got +OK, and both sessions went on answering. The first one's QUIT got
+     "+OK goodbye" and removed old/1.eml, which was by then outside the data folder, while
+     data/mail/ann/1.eml stayed. A second session also gets in after `rm -r` in place of `mv`.
+2. **A crash during QUIT cuts a 66-byte subject and changes its ID, if the name isn't UTF-8.**
+   - Input: a note named "Вопрос к переводчику о названии усадьбы в двенадцатой главе романа.txt" in
+     Windows-1251. Sign in, and send `UIDL 1` and `DELE 1`. Take a write lease on the file so that QUIT
+     waits, send `QUIT`, and kill the server. Restart it, sign in, and send `UIDL 1` and `TOP 1 0`.
+   - Right answer: the same subject and ID (rule 9). NOTES.md says that such bytes are sent as they are,
+     and that only a subject of over 224 bytes is cut. It's minor, since README.md asks for UTF-8 names.
+   - What it did: the subject was cut to 62 bytes, under a new ID.
+
+### For the owner to decide
+Each of these was tried, and breaks no written rule.
+- **Should a note whose subject begins with a period be left out without a word?** "...und dann.txt"
+  counts as hidden, so the question is never delivered, and nothing is logged.
+- **Should a name that's used again get the old mail?** After data/accounts/bo is removed,
+  `set-password bo` gives the next Bo all that the last one left, with no warning.
+- **May a failed QUIT cut a long subject?** This is open in NOTES.md. After a kill, one of 80 Chinese
+  characters came back with 74, under a new ID, and the full name was gone from the disk.
+
+These limits are in README.md already, and can hurt as it says:
+- Where the system can't tell who has a file open, half of a plain copy that stalled for 61 s was
+  collected and removed, and its second half was lost. So was text added to a marked note that staff
+  had opened just before QUIT. Neither staff nor the translator saw an error.
+- After a password change, a silent old session still locks out the translator with the new password.
+- Two different files that were made to share a checksum, with the same time, got the same ID.
+
+### What else was tried, and was right
+- LIST, RETR, TOP and removal of 523 files against a separate model, with every byte that a name can
+  have, 255-byte names, and periods, CRs and NULs at the edges of chunks.
+- Odd numbers, counts, passwords and file times, a 5 MB line, and a QUIT with no line ending.
+- Hard and symbolic links, a linked data folder, and leases on a message and on an account's file.
+- 300 translators signing in at once, 20 sign-ins racing for one mailbox, and wrong guesses.
+- 4,000 sessions while staff kept replacing 2,048 notes. Every last revision arrived.
+- A stop and a kill during QUIT, commands sent ahead of a 30 MB download, and a slow download that
+  outlasted the ten-minute idle limit.
+- 50,000 notes: 1.2 s to sign in, 13 s to fetch and mark, and 3.4 s to remove. Neither that nor a
+  stranger's flood of lines held up another session for more than about 30 ms.
+
+Not tried: a full disk, a network disk, a disk that stops answering, and a power cut.
