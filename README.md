@@ -85,7 +85,9 @@ what it doesn't have. If both check at once, one is refused with `[IN-USE]` and 
   So it takes longer for a huge chapter, though other sessions go on meanwhile.
 
 ## What's proved
-The proofs stop at the libraries for files, connections, passwords and checksums.
+The proofs stop at the libraries for files, connections, passwords and checksums. Two jobs that the
+rules below rely on are only tested. One is reading a command and its numbers from a line, except as
+"Removal" says. The other is writing a reply out once it's been worked out, except for a message's text.
 - **Removal.** Mail is only removed when the last line that was read says QUIT. The messages picked
   are exactly those whose numbers were given to DELE since the last RSET in that session. A line is
   only taken for QUIT, or for DELE with a number, if it says so, and a plain RSET is never missed.
@@ -93,27 +95,29 @@ The proofs stop at the libraries for files, connections, passwords and checksums
   has had that number since sign-in.
 - **Totals.** STAT gives the count and total size of the unmarked messages, and LIST with a number
   gives that message's size. The rows of a full LIST are the unmarked messages, once each and in
-  order. Writing those rows out as text is only tested.
+  order.
 - **Whole chapters.** If a download finishes, and the file didn't change while it was read, a mail
   program that follows the RFC gets all of the file from the bytes that were sent. It's changed only
   by CR LF line endings, by an ending for a last line that had none, and by a note's added lines. If
   the file was the same at sign-in, that's the size that was listed and that RETR announced.
-- **Notes.** Lines are added exactly when the name ends in .txt, in any mix of cases. They're the four
-  headers and an empty line, with no ASCII control character in the subject. Whatever the name and the
-  text, the headers end there, and all of the text follows as the body. A note that QUIT sets aside is
-  still a note, and no other file becomes one. How a subject is spelled is only tested.
-- **IDs.** Two messages have the same ID exactly when they had the same checksum and modification time,
-  in whole seconds, at sign-in, and either neither is a note or both are notes whose headers have the
-  same checksum. It has 1 to 70 characters from ! to ~. UIDL with a number gives that message's ID, or
-  -ERR if it's marked or there's none. A full UIDL has a line with the right ID for each row of LIST.
-  Joining those lines into a reply is only tested.
+- **Notes.** A file whose name ends in .txt, in any mix of cases, gets the four headers and an empty
+  line, and no other file does. The subject has no ASCII control character. Whatever the name and the
+  text, the headers end at that empty line, and all of the text follows as the body. QUIT sets a file
+  aside under a new name before removing it. A note is still a note under that name, and no other file
+  becomes one. That the subject matches the file's name is only tested.
+- **IDs.** Two messages have the same ID exactly when their files had the same checksum and modification
+  time at sign-in, in whole seconds. Two notes also need headers with the same checksum, and a note
+  never shares an ID with a file that isn't one. An ID has 1 to 70 characters from ! to ~. UIDL with a
+  number gives that message's ID, or -ERR if it's marked or there's none. A full UIDL has a line with
+  the right ID for each row of LIST.
 - **Previews.** If a preview finishes, and the file didn't change while it was read, a mail program
   gets the message up to its first empty line and the lines asked for, or all of it if there are too
-  few. That's the start of what RETR would give it. Reading TOP's arguments is only tested.
+  few. That's the start of what RETR would give it.
 - **Looking.** No command between sign-in and QUIT changes a file.
 - **Signing in.** A mailbox only opens for the name whose password the library has just accepted, and
-  the hash that's looked up for a name is the one in its file. The folder is locked, exclusively,
-  before it's listed.
+  the hash that's looked up for a name is the one in its file. That the library is given that hash
+  and the whole password that was sent is only tested. The folder is locked, exclusively, before it's
+  listed. That lock doesn't cover a folder that staff put in its place during the session.
 - **Losing access.** A signed-in command is only carried out, QUIT included, if the account's file was
   read after it arrived, and still held the hash that the session began with.
 
