@@ -51,3 +51,52 @@ These limits are in README.md already, and can hurt as it says:
   stranger's flood of lines held up another session for more than about 30 ms.
 
 Not tried: a full disk, a network disk, a disk that stops answering, and a power cut.
+
+## 2027-01-06, at 582e5bd
+A second review of the same code, looking where the first didn't. It found no new bug. The two above
+are still open. Disk faults were made by strace in the built server's system calls, not by a real disk.
+
+### For the owner to decide
+Each of these was seen in the built server, and an owner could fairly accept it. The first two lost mail.
+- **Should README.md warn that the one-minute wait relies on the clocks agreeing?** With the system
+  unable to tell who has a file open, half of a plain copy was dated 90 s ahead, as a file share with a
+  wrong clock would date it. It was collected and removed at once, and its second half was lost. So was
+  one dated 90 s behind. README.md only warns of a copy that stalls, though it asks for a local disk.
+- **Should a QUIT that's sent ahead count, if the chapter never arrived?** A client sent `RETR 1`,
+  `DELE 1` and `QUIT` together, and closed without reading. A 50 KB chapter was removed, and a 500 KB
+  one was kept. The client did send QUIT, and CAPA doesn't invite sending commands ahead.
+- **Should one damaged file shut the whole mailbox?** When reading one of three files gave an I/O
+  error, PASS got "-ERR can't open the mailbox", so the other two couldn't be collected. The log names
+  the file. NOTES.md only leaves out a file that the server isn't allowed to read.
+- **Should QUIT say +OK when a marked chapter was renamed, and so stays?** Ann fetched and marked 1.eml,
+  and staff renamed it to 01.eml. QUIT got "+OK goodbye", and her next session had it under the same ID.
+  The tests take a renamed file as gone, but NOTES.md says that to QUIT, one with the same text, size,
+  time and inode is the same message.
+- **Should other programs' leftovers be delivered?** An editor's backup "P.txt~", an abandoned upload
+  "c.eml.filepart" and "Thumbs.db" each arrived as a message.
+- **Should a note's long lines be wrapped?** A paragraph of 2,500 bytes on one line is sent as it is, as
+  the ticket asks. curl takes it, but Python's POP3 client fails with "line too long".
+- **Should `serve` say that its data folder is missing?** With a mistyped `--data`, it starts, tells
+  Ann "wrong name or password", and logs nothing about it.
+- **May timing show that a translator has signed in lately?** After five wrong guesses, "try again
+  later" took 8 ms for a name that had signed in from the same address, and 0.1 ms for another account
+  or an unknown name. It didn't give away the password. README.md says that timing isn't compared.
+
+A disk that stops answering holds up everyone, as README.md says. A rename that took 3 s in Ann's QUIT
+kept Bo's NOOP waiting until it ended.
+
+### What else was tried, and was right
+- QUIT with a full disk, a used-up quota, a read-only disk, and failing renames, removals and syncs.
+  Unmarked mail stayed, IDs held and the lock was freed. Also a log that can't be written.
+- Passwords with outer spaces, colons, NULs, a byte-order mark, 240 bytes and either form of an accent.
+  Odd names, the terminal's prompt with Ctrl-C and Ctrl-D, and 24 runs of `set-password` at once.
+- Guessing under a name in different cases, odd `--data` and `--idle-limit` values, and IPv6.
+- A data folder that's made, replaced or linked elsewhere between sessions, links in place of data/mail
+  and data/accounts, and two servers on one folder, one of them killed with mail marked.
+- A full server of 192 sessions, 191 of them waiting on one leased chapter in RETR and then in QUIT.
+  A lease that's never given up, two revisions around a waiting QUIT, and a file mapped for writing.
+- Half-closed and reset connections, and half a line or an endless one at the idle limit.
+- Three downloads at 3 to 6 KB a second, which took 14 to 17 minutes and then signed off.
+- A 4.5 GB message, and 4,500 connections that were dropped early. The server held under 5 MB afterwards.
+
+Not tried: a real network disk and a power cut.
