@@ -19,7 +19,8 @@
 4. A chapter arrives whole, at the size that was listed, even if its lines begin with a period.
    If it can't, my mail program is never told that it did.
 5. Nobody gets into my mailbox without my password, or can go on using it once I've changed that.
-6. My mailbox has one session at a time, and is free again however that session ends.
+6. My mailbox has one session at a time, and is free again however that session ends. Two sessions
+   never both go on with it, even when staff replace its folder.
 7. Someone else's held file never holds up my session.
 8. A client that doesn't sign in loses its place after a minute, and I never lose mine that way once
    I've signed in.
@@ -79,6 +80,10 @@
 - If `set-password` is run for an open session's account, or its file goes or can't be read, the
   session's next line gets -ERR and the connection is closed. A silent one keeps the lock until the
   idle limit, and a download that has begun goes on.
+- If a session's folder isn't the one at data/mail/NAME when its next line is read, or that can't be
+  told, the line gets -ERR and the connection is closed, with nothing removed. A link to the folder
+  doesn't count. A sign-in, a download or a QUIT that has begun finishes in the old folder. One that's
+  moved away and back between two lines ends no session, and nor do changes inside it.
 - An unknown command, or a line of over 512 bytes, gets -ERR and leaves the connection open.
 - A full server drops silent clients who haven't signed in, to make room for new ones. If there are
   none, a new client gets -ERR and is disconnected.

@@ -29,6 +29,10 @@ Then collect it with a mail program, or from another terminal:
   stalls for longer than that can be collected in part, and lost.
 - **A mailbox can't be a link** to another place. `set-password` and sign-in both refuse one, even
   if it leads to a folder inside data/mail. The data folder itself may be a link.
+- **Restoring a backup** needs no restart. Move the old folder away or remove it, and put the backup
+  in its place. That goes for one mailbox, data/mail or the whole data folder. A session on the old
+  folder ends at its next line, with nothing removed, though a download or a QUIT that has begun may
+  finish. The restored mailbox is free for one new session at once.
 - **Options.** `--data DIR` chooses another folder. `--idle-limit 30m` changes how long a client may
   stay silent or stop reading, which is ten minutes by default, the least that the RFC allows.
 - **One minute to sign in.** A client has a minute from its greeting to send the PASS that signs it
@@ -117,9 +121,11 @@ rules below rely on are only tested. One is reading a command and its numbers fr
 - **Signing in.** A mailbox only opens for the name whose password the library has just accepted, and
   the hash that's looked up for a name is the one in its file. That the library is given that hash
   and the whole password that was sent is only tested. The folder is locked, exclusively, before it's
-  listed. That lock doesn't cover a folder that staff put in its place during the session.
+  listed.
 - **Losing access.** A signed-in command is only carried out, QUIT included, if the account's file was
   read after it arrived, and still held the hash that the session began with.
+- **A replaced folder.** Nor is it carried out unless the mailbox's place was looked up after it arrived,
+  and had the device and inode of the session's folder.
 
 ## What's checked on every call
 Staff can change a file at any time, so each download, preview and removal compares its inode, size,
@@ -143,7 +149,8 @@ the instant after the last check would be lost.
 - That a mailbox that's a link is refused.
 - That the files of a name's hash and mail are the right ones, that a wrong password is refused, and
   that no reply tells an outsider about someone's account, mail or session. Timing isn't compared.
-- That a session which has lost access is closed by any line, even one that isn't a command.
+- That a session which has lost access or its folder is closed by any line, even one that isn't a
+  command, and that other changes end no session. That a restored mailbox takes one new session.
 - That the lock keeps out a second session until a sign-off is over, and is freed however one ends.
 - That the marked files do go, and that the others and any revisions stay, even with crashes and a
   failing disk.

@@ -18,6 +18,8 @@ pub fn create(data: Path, name: Name) {
 
 fn mail_folder(data: Path) -> Path { "{data}/mail" }
 
+fn place_of(data: Path, name: Name) -> Path { "{mail_folder(data)}/{name}" }
+
 // An open mailbox. The system holds the lock for as long as this value lives, so no way of ending
 // a session can leave it behind, and it keeps out a second server on the same data too.
 pub type Mailbox {
@@ -80,6 +82,23 @@ fn find_message(folder: io.Folder, entry: io.Entry) -> Message? {
 // Whether a file couldn't be read because its name no longer stands for what was listed.
 fn is_changed_by_staff(failure: io.Error) -> Bool {
   failure.reason is :missing | :changed | :link | :is_folder | :not_file
+}
+
+// Whether its folder is still the one in the mailbox's place. It's false if that can't be told.
+// The lock goes with the folder, so another session may have one that staff have put there.
+pub fn Mailbox.is_in_place(self, data: Path) -> Bool {
+  claim if result {
+    last io.stat_no_follow(path) returned some(in_place)
+      and path == place_of(data, @owner.name)
+      and last io.Folder.stat(folder, "") returned some(own)
+      and folder.name == @folder.name
+      and (own.device, own.inode) == (in_place.device, in_place.inode)
+  }
+
+  // While the folder is open, no other can be given its inode, even if it has been removed.
+  own = (@folder.stat() catch _ { none }) else return false
+  in_place = (io.stat_no_follow(place_of(data, @owner.name)) catch _ { none }) else return false
+  own.is_same_file(in_place)
 }
 
 pub fn Mailbox.mark(edit self, number: Int) -> Bool { @listing.mark(number) }

@@ -189,10 +189,14 @@ fn answer_until_quit(edit connection: Connection, edit inbox: Mailbox, data: Pat
   claim before answer(_, _, _) { is_confirmed(old inbox.owner) }
   claim if succeeds { is_confirmed(old inbox.owner) }
 
+  // **One session goes on.** Nor does a command count once staff have replaced the folder.
+  claim before answer(_, _, _) { was_found_in_place(old inbox.owner, data) }
+  claim if succeeds { was_found_in_place(old inbox.owner, data) }
+
   loop {
     invariant has_asked_marks(inbox.listing)
 
-    command = next_command(edit connection, data, inbox.owner)
+    command = next_command(edit connection, data, inbox)
     if command is :quit { return }
     answer(edit connection, edit inbox, command)
   }
@@ -282,6 +286,15 @@ spec fn asked_for(command: Command) -> (Int, Part)? {
 spec fn is_confirmed(translator: Translator) -> Bool {
   after Connection.read_line(_, _) returned _ {
     any Translator.has_access(checked, _) returned true { checked == translator }
+  }
+}
+
+// Whether their session's folder has been found in its place since the last line was read.
+spec fn was_found_in_place(translator: Translator, data: Path) -> Bool {
+  after Connection.read_line(_, _) returned _ {
+    any Mailbox.is_in_place(inbox, root) returned true {
+      inbox.owner == translator and root == data
+    }
   }
 }
 
@@ -419,7 +432,7 @@ pub fn send_goodbye(socket: net.Conn, reason: listener.EndReason) {
 
 // Refuses each line that isn't a command, but stays connected, since mail programs try out
 // extensions such as STLS and do without those that are refused.
-fn next_command(edit connection: Connection, data: Path, signed_in: Translator?) -> Command {
+fn next_command(edit connection: Connection, data: Path, signed_in: read Mailbox?) -> Command {
   // The command is the first line that is one, so none is skipped or made up.
   claim if succeeds {
     last Connection.read_line(_, _) returned line and protocol.parse(line) == result
@@ -444,13 +457,18 @@ fn next_command(edit connection: Connection, data: Path, signed_in: Translator?)
   }
 }
 
-// Ends the session if its password no longer counts. Even a line that's refused has to come through
-// here, or someone who has lost access could keep the mailbox locked by sending those.
-fn confirm_access(edit connection: Connection, data: Path, signed_in: Translator?) {
-  translator = signed_in else return
-  if translator.has_access(data) { return }
+// Ends the session if its password no longer counts, or its folder is no longer the mailbox. Even a
+// line that's refused has to come through here, or someone who has lost access could keep the
+// mailbox locked by sending those.
+fn confirm_access(edit connection: Connection, data: Path, signed_in: read Mailbox?) {
+  inbox = signed_in else return
 
-  reply(edit connection, "-ERR can't confirm your account, sign in again")
+  // The folder comes last, since reading the account may wait.
+  has_access = inbox.owner.has_access(data)
+  if has_access and inbox.is_in_place(data) { return }
+
+  lost = if has_access { "mailbox" } else { "account" }
+  reply(edit connection, "-ERR can't confirm your {lost}, sign in again")
   connection.flush()
   connection.mark_idle()
   fail listener.EndReason.closed
