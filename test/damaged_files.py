@@ -1,0 +1,69 @@
+#!/usr/bin/env python3
+"""Has strace fail the built server's calls on one file, as a damaged disk would."""
+import contextlib
+import os
+import pathlib
+import signal
+import subprocess
+import sys
+import time
+
+from helpers import PORT, PROGRAM, add_translator, ask, fetch, server, sign_in, write
+
+if subprocess.run("strace true", shell=True, capture_output=True).returncode != 0:
+    pathlib.Path(os.environ["SKIP_FILE"]).write_text("strace can't run here")
+    sys.exit()
+
+READS = "read,pread64,preadv,preadv2"
+
+yesterday = int(time.time()) - 86_400
+log = pathlib.Path("log")
+anns = add_translator("ann")
+
+
+def deliver():
+    for number, text in enumerate([b"one\n", b"two\n", b"three\n"], 1):
+        write(anns / f"{number}.eml", text, yesterday + 60 * number)
+
+
+@contextlib.contextmanager
+def failing_server(path, calls, error):
+    """strace knows an open file by its whole path, and any other by the name in the call."""
+    command = ["strace", "-f", "-o", "trace", "-P", path.resolve(), "-P", path.name,
+               "-e", f"inject={calls}:error={error}",
+               PROGRAM, "serve", "--listen", f"127.0.0.1:{PORT}"]
+    with log.open("w") as stderr, subprocess.Popen(command, stdout=subprocess.PIPE, stderr=stderr,
+                                                   start_new_session=True) as process:
+        try:
+            assert process.stdout.readline().startswith(b"listening on")
+            yield
+        finally:
+            os.killpg(process.pid, signal.SIGTERM)
+
+
+deliver()
+with server(PORT):
+    ann = sign_in("ann")
+    second_id = ann.uidl(2).split()[2]
+
+
+def collect_around(calls, error):
+    print(f"2.eml is left out if {calls} gives {error}")
+    deliver()
+    with failing_server(anns / "2.eml", calls, error):
+        ann = sign_in("ann")
+        assert fetch(ann, "LIST") == b"1 5\r\n2 7\r\n"
+        assert fetch(ann, "RETR 2") == b"three\r\n"
+        ann.dele(1)
+        ann.dele(2)
+        ann.quit()
+    assert any("leaving out" in line and "2.eml" in line for line in log.read_text().splitlines())
+    assert os.listdir(anns) == ["2.eml"]
+
+    with server(PORT):
+        ann = sign_in("ann")
+        assert ask(ann, "STAT") == b"+OK 1 5\r\n"
+        assert ann.uidl(1) == b"+OK 1 " + second_id
+
+
+collect_around(READS, "EIO")
