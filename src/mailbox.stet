@@ -55,6 +55,16 @@ pub fn open(data: Path, owner: Translator) -> Mailbox {
     every message in result.listing.messages { measure returned message }
   }
 
+  // **A damaged file keeps nobody out.** If it's refused, the trouble is with the whole folder, or
+  // is of a kind that passes.
+  claim if fails io.Error(failure) {
+    io.Folder.open_to_edit failed _
+      or io.Folder.subfolder failed _
+      or io.Folder.lock failed _
+      or io.Folder.list_names failed _
+      or failure.reason is :too_many | :busy | :canceled
+  }
+
   // Unlike a path, `subfolder` follows no link, which could lead to someone else's mail.
   folder = io.Folder.open_to_edit(mail_folder(data)).subfolder(owner.name)
   lock = folder.lock(0s) catch io.Error { reason: :busy, .. } { fail InUse {} }

@@ -42,6 +42,17 @@ test "a file that becomes something else during sign-in is left out" {
   expect find_message(folder, entry) is none
 }
 
+test "a file isn't left out because it stays held, or no more can be opened" {
+  folder = io.Folder.open_to_edit("ann")
+  entry = folder.list()[0]
+  for _ in 0..2 { Disk.open.answer_next(:failed(:busy)) }  // at once, and after the wait
+
+  expect find_message(folder, entry) fails io.Error { reason: :busy, .. }
+
+  Disk.open.answer_next(:failed(:too_many))
+  expect find_message(folder, entry) fails io.Error { reason: :too_many, .. }
+}
+
 test "on a full disk, a file that staff open while it's being checked is kept" {
   folder = io.Folder.open_to_edit("ann")
   listed = measure(folder, folder.list()[0])

@@ -626,6 +626,45 @@ test "a file that can't be read is logged, and doesn't hold up the rest" with sc
   })
 }
 
+// Lets this many calls to the disk work, and gives the next one an I/O error.
+fn fail_disk_call(after: Int) {
+  main_host().edit_disk(disk => { disk.failing_calls = [after] })
+}
+
+// Calls off that error, and returns whether it had happened.
+fn has_disk_call_failed() -> Bool {
+  main_host().edit_disk(disk => replace(edit disk.failing_calls, []).is_empty())
+}
+
+// This is more than a sign-in or a sign-off makes, so the tests below reach every one.
+const max_disk_calls = 60
+
+test "whichever call fails on a file at sign-in, the other mail can be collected" with scenarios {
+  with_mail(() => {
+    since = checkpoint()
+    working_calls = each(0..=max_disk_calls)
+    fail_disk_call(working_calls)
+    reply = try_sign_in("ann", "ann", password_of("ann"))
+    if has_disk_call_failed() { expect working_calls < max_disk_calls }
+
+    damaged = all_files.filter(name => since.was_logged(name))
+    if reply != signed_in {
+      expect damaged == []
+      expect since.was_logged("can't read an account") or since.was_logged("can't open a mailbox")
+      return
+    }
+
+    expect damaged.size <= 1
+    for number in 1..=3 - damaged.size {
+      expect ask("ann", "RETR {number}").ends_with("\r\n.")
+      mark(number)
+    }
+
+    sign_off("ann")
+    expect files_left() == damaged
+  })
+}
+
 test "a file that's still being copied in isn't offered until it's closed" with scenarios {
   with_server(() => {
     copying = main_host().run_function(() => io.open_to_write("data/mail/ann/1.eml"))
@@ -1280,6 +1319,28 @@ test "a marked file that can't be read to check it is kept, under its own name" 
     main_host().run_function(() => file_details.chmod("data/mail/ann/1.eml", 0))
     expect ask("ann", "QUIT") == "-ERR some deleted messages not removed"
     expect files_left() == ["1.eml", "3.eml"]
+  })
+}
+
+test "whichever call fails on a file during QUIT, the other marked one goes" with scenarios {
+  with_mail(() => {
+    sign_in("ann")
+    mark(1)
+    mark(3)
+    since = checkpoint()
+    working_calls = each(0..=max_disk_calls)
+    fail_disk_call(working_calls)
+    reply = send("ann", "QUIT\r\n")
+    if has_disk_call_failed() { expect working_calls < max_disk_calls }
+
+    if reply == account_changed or reply == mailbox_replaced {
+      expect files_left() == all_files
+    } else if since.was_logged("can't remove a message") {
+      expect reply == "-ERR some deleted messages not removed\r\n"
+      expect files_left() == ["1.eml", "2.eml"] or files_left() == ["2.eml", "3.eml"]
+    } else {
+      expect files_left() == ["2.eml"]
+    }
   })
 }
 

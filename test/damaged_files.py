@@ -8,13 +8,15 @@ import subprocess
 import sys
 import time
 
-from helpers import PORT, PROGRAM, add_translator, ask, fetch, server, sign_in, write
+from helpers import PORT, PROGRAM, add_translator, ask, fetch, refusal, server, sign_in, write
 
 if subprocess.run("strace true", shell=True, capture_output=True).returncode != 0:
     pathlib.Path(os.environ["SKIP_FILE"]).write_text("strace can't run here")
     sys.exit()
 
 READS = "read,pread64,preadv,preadv2"
+OPENS = "openat,openat2"
+LOOKUPS = "newfstatat,statx"
 
 yesterday = int(time.time()) - 86_400
 log = pathlib.Path("log")
@@ -66,4 +68,12 @@ def collect_around(calls, error):
         assert ann.uidl(1) == b"+OK 1 " + second_id
 
 
-collect_around(READS, "EIO")
+for calls in [READS, OPENS, LOOKUPS]:
+    for error in ["EIO", "EUCLEAN", "EBADMSG", "EOVERFLOW"]:
+        collect_around(calls, error)
+
+for path, calls, error in [(anns, "getdents64", "EIO"), (anns / "2.eml", OPENS, "EMFILE"),
+                           (anns / "2.eml", OPENS, "ENFILE")]:
+    print(f"Sign-in is refused if {calls} gives {error}")
+    with failing_server(path, calls, error):
+        assert refusal("ann") == b"-ERR can't open the mailbox"
