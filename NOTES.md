@@ -31,6 +31,7 @@
 11. Looking at my mail never removes or changes it.
 12. Every line of a note reaches me in the body of its message, and none is taken for a header.
 13. A file that isn't a note is sent exactly as it was before there were notes.
+14. A damaged file never keeps me from my other mail, and is never removed unread.
 
 ## Other rules
 - Messages are numbered oldest first by modification time, then by file name. One that arrives
@@ -53,8 +54,9 @@
 - CAPA lists TOP, UIDL, USER and RESP-CODES, before and after sign-in. It may come between USER and
   PASS, as may a line that isn't a command. Any other command there, even UIDL or TOP, cancels the USER.
 - A message whose last line has no line ending is given one, which counts toward its size.
-- Folders, pipes and symbolic links in a mailbox are ignored. A file that the server may not read is
-  left out and logged.
+- Folders, pipes and symbolic links in a mailbox are ignored. At sign-in, a file that can't be looked
+  up, opened or read is left out and logged. But the sign-in is refused if the folder can't be listed,
+  the server is out of open files, or a file stays held. A read that times out counts as a held file.
 - RETR or TOP of a file that has changed or gone since sign-in gets -ERR, even if the change is past
   the lines asked for. If the change only shows during the download, the connection is reset.
 - A sign-in, RETR, TOP or QUIT that needs a file which another program has leased waits for it, and then

@@ -27,6 +27,8 @@ Then collect it with a mail program, or from another terminal:
   held back until it's closed on Linux, on a local disk, if the server's user owns the file or is
   root. Otherwise every file is held back until a minute after its last write, so a plain copy that
   stalls for longer than that can be collected in part, and lost.
+- **A damaged file** is left out at sign-in, like one that the server may not read, and the log names
+  it. Once it can be read again, it's offered under the ID that it had.
 - **A mailbox can't be a link** to another place. `set-password` and sign-in both refuse one, even
   if it leads to a folder inside data/mail. The data folder itself may be a link.
 - **Restoring a backup** needs no restart. Move the old folder away or remove it, and put the backup
@@ -122,6 +124,9 @@ rules below rely on are only tested. One is reading a command and its numbers fr
   the hash that's looked up for a name is the one in its file. That the library is given that hash
   and the whole password that was sent is only tested. The folder is locked, exclusively, before it's
   listed.
+- **Damaged files.** A mailbox only fails to open if its folder can't be opened, locked or listed, or
+  the library reports too many open files, a held file, a timeout or a stop. That the files beside a
+  damaged one are all offered is only tested.
 - **Losing access.** A signed-in command is only carried out, QUIT included, if the account's file was
   read after it arrived, and still held the hash that the session began with.
 - **A replaced folder.** Nor is it carried out unless the mailbox's place was looked up after it arrived,
@@ -162,6 +167,7 @@ the instant after the last check would be lost.
 - The built server with Python's POP3 client: a 200 MB chapter, previews of one while another session
   goes on, 20,000 messages, 100 sessions, a full server, and replaced files on a real disk.
 
-`stet test --scripts` runs all of those. slow/sign_in_minute.py tries the minute on a real clock,
+`stet test --scripts` runs all of those. test/damaged_files.py needs strace, and is skipped without it.
+slow/sign_in_minute.py tries the minute on a real clock,
 which takes six minutes. Run it in an empty folder, with tmp/main's full path in PROGRAM and a free
 port in PORT.

@@ -46,7 +46,7 @@ pub fn open(data: Path, owner: Translator) -> Mailbox {
   }
 
   claim before io.Folder.lock(_, _, is_shared) { not is_shared }
-  claim before io.Folder.list(listed, _) {
+  claim before io.Folder.list_names(listed, _) {
     any io.Folder.lock(locked, _, _) returned _ { locked.name == listed.name }
   }
 
@@ -68,25 +68,35 @@ pub fn open(data: Path, owner: Translator) -> Mailbox {
   // Unlike a path, `subfolder` follows no link, which could lead to someone else's mail.
   folder = io.Folder.open_to_edit(mail_folder(data)).subfolder(owner.name)
   lock = folder.lock(0s) catch io.Error { reason: :busy, .. } { fail InUse {} }
-  var messages = folder.list().filter_map(entry => find_message(folder, entry))
+
+  // `list` would fail as a whole if one file couldn't be looked up.
+  var messages = folder.list_names().filter_map(name => find_message(folder, name))
   messages.sort_by(message => message.file.stat.modified)
   Mailbox { owner, folder, lock, listing: Listing(messages) }
 }
 
-// Returns none for what isn't a message, or isn't one yet. Not every system can tell that a file is
-// still being written, so staff can also copy it in under a hidden name and then rename it.
-fn find_message(folder: io.Folder, entry: io.Entry) -> Message? {
+// Returns none for what isn't a message, isn't one yet or can't be read.
+fn find_message(folder: io.Folder, name: Str) -> Message? {
   claim before measure(_, found) { found.stat.kind is :file and not found.name.starts_with(".") }
 
-  if entry.stat.kind is not :file or entry.name.starts_with(".") { return none }
-  measure(folder, entry) catch e {
+  measure(folder, try find_file(folder, name)) catch e {
     if is_changed_by_staff(e) { return none }
-    if e.reason is not :denied { fail e }
 
-    // One file with the wrong permissions shouldn't hold up all the others.
+    // Nothing is wrong with the file, so the mailbox would only seem to have less in it.
+    if e.reason is :too_many | :busy | :canceled { fail e }
+
+    // One file that's damaged or has the wrong permissions shouldn't hold up all the others.
     Log.line("leaving out a message that can't be read: {e}")
     return none
   }
+}
+
+// Returns none unless it's an ordinary file that isn't hidden. Not every system can tell that a
+// file is still being written, so staff can also copy it in under a hidden name and then rename it.
+fn find_file(folder: io.Folder, name: Str) -> io.Entry? {
+  if name.starts_with(".") { return none }
+  stat = try folder.stat(name)
+  if stat.kind is :file { io.Entry { name, stat } } else { none }
 }
 
 // Whether a file couldn't be read because its name no longer stands for what was listed.

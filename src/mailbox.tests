@@ -39,18 +39,19 @@ test "a file that becomes something else during sign-in is left out" {
     :pipe => file_details.make_pipe("ann/1.eml", 0o600)
   }
 
-  expect find_message(folder, entry) is none
+  // It may have been looked up just before that.
+  if each(false, true) { Fs.stat_path.answer_next(:ok(entry.stat)) }
+  expect find_message(folder, "1.eml") is none
 }
 
 test "a file isn't left out because it stays held, or no more can be opened" {
   folder = io.Folder.open_to_edit("ann")
-  entry = folder.list()[0]
   for _ in 0..2 { Disk.open.answer_next(:failed(:busy)) }  // at once, and after the wait
 
-  expect find_message(folder, entry) fails io.Error { reason: :busy, .. }
+  expect find_message(folder, "1.eml") fails io.Error { reason: :busy, .. }
 
   Disk.open.answer_next(:failed(:too_many))
-  expect find_message(folder, entry) fails io.Error { reason: :too_many, .. }
+  expect find_message(folder, "1.eml") fails io.Error { reason: :too_many, .. }
 }
 
 test "on a full disk, a file that staff open while it's being checked is kept" {

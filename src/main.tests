@@ -1391,14 +1391,23 @@ test "QUIT says so if it can't remove a message, and still frees the lock" with 
 
 test "whatever fails, unmarked mail stays whole, and a confirmed sign-off holds" with scenarios {
   with_mail(() => {
+    since = checkpoint()
     replies = simulate(() => {
       send("ann", "USER ann\r\nPASS {password_of("ann")}\r\nDELE 1\r\nDELE 3\r\nQUIT\r\n")
     })
 
     power_loss()
     start([])
-    expect read_file("data/mail/ann/2.eml") == ".two\n"
-    if replies.ends_with("+OK goodbye\r\n") { expect files_left() == ["2.eml"] }
+
+    // A file that the disk failed to read at sign-in had no number.
+    left_out = since.log_lines().filter(line => line.contains("leaving out"))
+    numbered = all_files.filter(name => not left_out.any(line => line.contains(name)))
+    unmarked = all_files.filter(name => numbered.get(0) != name and numbered.get(2) != name)
+    for (name, text) in [("1.eml", "one\r\n"), ("2.eml", ".two\n"), ("3.eml", "three")] {
+      if unmarked.has(name) { expect read_file("data/mail/ann/{name}") == text }
+    }
+
+    if replies.ends_with("+OK goodbye\r\n") { expect files_left() == unmarked }
     expect try_sign_in("b", "ann", password_of("ann")) == signed_in
   })
 }
