@@ -56,7 +56,7 @@
 - A message whose last line has no line ending is given one, which counts toward its size.
 - Folders, pipes and symbolic links in a mailbox are ignored. At sign-in, a file that can't be looked
   up, opened or read is left out and logged. But the sign-in is refused if the folder can't be listed,
-  the server is out of open files, or a file stays held. A read that times out counts as a held file.
+  the server is out of open files, or a file stays held. A read that times out counts as damage.
 - RETR or TOP of a file that has changed or gone since sign-in gets -ERR, even if the change is past
   the lines asked for. If the change only shows during the download, the connection is reset.
 - A sign-in, RETR, TOP or QUIT that needs a file which another program has leased waits for it, and then

@@ -125,7 +125,7 @@ rules below rely on are only tested. One is reading a command and its numbers fr
   and the whole password that was sent is only tested. The folder is locked, exclusively, before it's
   listed.
 - **Damaged files.** A mailbox only fails to open if its folder can't be opened, locked or listed, or
-  the library reports too many open files, a held file, a timeout or a stop. That the files beside a
+  the library reports too many open files, a held file or a stop. That the files beside a
   damaged one are all offered is only tested.
 - **Losing access.** A signed-in command is only carried out, QUIT included, if the account's file was
   read after it arrived, and still held the hash that the session began with.

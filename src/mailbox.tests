@@ -54,6 +54,12 @@ test "a file isn't left out because it stays held, or no more can be opened" {
   expect find_message(folder, "1.eml") fails io.Error { reason: :too_many, .. }
 }
 
+test "a file whose read times out is left out, and isn't taken for a held one" {
+  folder = io.Folder.open_to_edit("ann")
+  Disk.read_at_yielding.answer_next(:timed_out)
+  expect find_message(folder, "1.eml") is none
+}
+
 test "on a full disk, a file that staff open while it's being checked is kept" {
   folder = io.Folder.open_to_edit("ann")
   listed = measure(folder, folder.list()[0])

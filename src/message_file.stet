@@ -143,7 +143,11 @@ pub fn Chunks.current(self) -> [u8] { @buffer[..@filled] }
 
 // Reads the next chunk. Returns false at the end, but only if that was the listed message.
 pub fn Chunks.advance(edit self) -> Bool {
-  @filled = @file.read_at(@at, edit @buffer)
+  @filled = @file.read_at(@at, edit @buffer) catch io.Error { reason: :busy, .. } {
+    // A lease only holds up an open. This is a disk that keeps retrying, as on a bad sector.
+    fail io.Error { path: "{@file.name} (the read timed out)", reason: :other }
+  }
+
   if @filled > @listed.size - @at { fail @file.error(:changed) }
   @at += @filled
   spec before = @checksum
