@@ -112,6 +112,31 @@ test "a bad name or password makes no account" with scenarios {
   })
 }
 
+// Sets the password, and returns what that printed on standard error.
+fn warning_for(name: Str) -> Text {
+  ran = run_command("set-password {name}", "{password_of(name)}\n")
+  expect (ran.exit_code, ran.stdout) == (0, "saved the password for {name.lower_ascii()}\n")
+  ran.stderr
+}
+
+fn old_mail_warning(name: Str, files: Str) -> Text {
+  "warning: {name}'s folder already holds {files}, which this account can collect\n"
+}
+
+test "a name that's used again gets a warning about the old mail" with scenarios {
+  scenarios.run(main, autostart: false, () => {
+    expect warning_for("bo") == ""
+    for name in ["1.eml", "2.eml", ".draft"] { write_file("data/mail/bo/{name}", "for bo\n") }
+
+    expect warning_for("bo") == ""
+    remove_file("data/accounts/bo")
+    expect warning_for("Bo") == old_mail_warning("bo", "2 files")
+    remove_file("data/accounts/bo")
+    remove_file("data/mail/bo/2.eml")
+    expect warning_for("bo") == old_mail_warning("bo", "1 file")
+  })
+}
+
 // ## Signing in
 
 const signed_in = "+OK signed in"
