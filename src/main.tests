@@ -137,6 +137,53 @@ test "a name that's used again gets a warning about the old mail" with scenarios
   })
 }
 
+type Leftover = message | empty_note | hidden | folder | link | pipe
+type Leftovers = List<Leftover> where it.size <= 6
+
+test "staff are warned of all that a new account can collect" (leftovers: Leftovers)
+    with scenarios {
+  with_server(() => {
+    name = each("cy", "cy.lee@press")
+    main_host().run_function(() => {
+      folder = io.Folder.open_or_create("data/mail/{name}")
+      for index, leftover in leftovers {
+        match leftover {
+          :message => folder.save("{index}", "a chapter\n")
+          :empty_note => folder.save("{index}.txt", "")
+          :hidden => folder.save(".{index}", "a draft\n")
+          :folder => folder.make_folders("{index}")
+          :link => file_details.make_symlink_below(folder, "{index}", "0")
+          :pipe => file_details.make_pipe("data/mail/{name}/{index}", 0o600)
+        }
+      }
+    })
+
+    warning = warning_for(name)
+    expect warning_for(name) == ""
+    sign_in(name)
+    expect warning == match ask(name, "STAT").words().list()[1] {
+      "0" => ""
+      "1" => old_mail_warning(name, "1 file")
+      count => old_mail_warning(name, "{count} files")
+    }
+  })
+}
+
+test "old mail that can't be looked at still gets a warning, and the password is saved"
+    with scenarios {
+  scenarios.run(main, autostart: false, () => {
+    for name in all_files { deliver(name, "for ann\n") }
+
+    main_host().edit_disk(disk => { disk.denied = ["data/mail/ann/2.eml"] })
+    expect warning_for("ann") == old_mail_warning("ann", "3 files")
+
+    remove_file("data/accounts/ann")
+    main_host().run_function(() => file_details.chmod("data/mail/ann", 0o400))
+    expect warning_for("ann").starts_with("warning: can't tell whether the folder holds old mail: ")
+    expect read_file("data/accounts/ann") is not none
+  })
+}
+
 // ## Signing in
 
 const signed_in = "+OK signed in"
