@@ -71,6 +71,8 @@
   prefix is never part of a subject, even if staff wrote it.
 - A name has 1 to 40 ASCII letters, digits or any of `. _ - @`, and can't begin with a period. Its
   case is ignored, and its folder's name is in lower case.
+- `set-password` warns of old mail before it saves the password. Its count includes files that are
+  unfinished, or can't be read or looked up. If it can't count at all, it warns of that and goes on.
 - A password has at least 8 characters and at most 240 bytes, and can't be one of the most common.
 - A refused PASS closes the connection, unless it lacked a USER just before it. An unknown name and a
   wrong password get the same reply. After five wrong guesses, sign-ins are told to try again later.

@@ -21,6 +21,9 @@ Then collect it with a mail program, or from another terminal:
   data/accounts/NAME, and removing that file closes the account. A new password or a closed account
   ends an open session at its next line, and nothing that it marked is removed. If it stays silent,
   it keeps the lock until the idle limit.
+- **A name that's used again gets the old mail,** since closing an account leaves its folder. If a new
+  account's folder has files to collect, `set-password` saves the password, and warns on standard error:
+  `warning: bo's folder already holds 2 files, which this account can collect`.
 - **Delivery.** Each file in data/mail/NAME is one message, with LF or CR LF line endings, and with
   its headers unless it's a note. Names that begin with a period are ignored. **Staff have to copy a
   file in under such a name and then rename it,** for a revision too. If they forget, a plain copy is
@@ -152,6 +155,7 @@ the instant after the last check would be lost.
 - That an ID survives restarts, a restore, a QUIT that fails and renames that don't change what's
   sent, and that a revision or a corrected subject has a new one.
 - That a mailbox that's a link is refused.
+- That `set-password` warns of just the files that a new account can collect.
 - That the files of a name's hash and mail are the right ones, that a wrong password is refused, and
   that no reply tells an outsider about someone's account, mail or session. Timing isn't compared.
 - That a session which has lost access or its folder is closed by any line, even one that isn't a

@@ -21,6 +21,8 @@ pub fn hash_password(password: Str) -> Text { account.check_and_hash(password, p
 
 fn account_file(data: Path, name: Name) -> Path { "{data}/accounts/{name}" }
 
+pub fn exists(data: Path, name: Name) -> Bool { io.stat(account_file(data, name))?.kind == :file }
+
 // Creates the account if it's new.
 pub fn save(data: Path, name: Name, password_hash: Str) {
   io.make_private_folders("{data}/accounts")

@@ -16,6 +16,13 @@ pub fn create(data: Path, name: Name) {
   io.Folder.open_or_create(mail_folder(data)).make_folders(name, mode: folder_mode)
 }
 
+// How many files could be collected, now or later. One that can't be looked up may be among them.
+pub fn count_files(data: Path, name: Name) -> Int {
+  folder = io.Folder.open_to_read(mail_folder(data)).subfolder(name)
+  folder.list_names()
+    .count(file_name => (find_file(folder, file_name) is not none) catch _ { true })
+}
+
 fn mail_folder(data: Path) -> Path { "{data}/mail" }
 
 fn place_of(data: Path, name: Name) -> Path { "{mail_folder(data)}/{name}" }

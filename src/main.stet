@@ -6,6 +6,7 @@ import net
 import system
 import tasks
 import terminal
+import unix { Stderr }
 import server/account
 import server/listener
 import ./accounts
@@ -66,8 +67,24 @@ fn set_password(data: Path, given_name: Str) {
 
   // The mailbox comes first, so that a crash can't leave an account without one.
   mailbox.create(data, name)
+
+  // So does the warning, which no later run would give. `Log` would put quotes round some names.
+  if warning_of_old_mail(data, name) is some(warning) { _ = Stderr.write("warning: {warning}\n") }
   accounts.save(data, name, password_hash)
   Console.print("saved the password for {name}")
+}
+
+fn warning_of_old_mail(data: Path, name: accounts.Name) -> Text? {
+  count = {
+    if accounts.exists(data, name) { return none }
+    mailbox.count_files(data, name)
+  } catch e {
+    return "can't tell whether the folder holds old mail: {e}"
+  }
+
+  if count == 0 { return none }
+  files = if count == 1 { "1 file" } else { "{count} files" }
+  "{name}'s folder already holds {files}, which this account can collect"
 }
 
 // Asks on the terminal if there is one, and otherwise takes the first line of standard input.
