@@ -361,6 +361,30 @@ test "guessing is slowed down" with scenarios {
   })
 }
 
+// ## Starting with no accounts
+
+// Starts the server, and returns the lines in its log that say that it has none.
+fn start_on(data: Str) -> List<Text> {
+  since = checkpoint()
+  start(["serve", "--listen", "127.0.0.1:8090", "--data", data])
+  since.log_lines().filter(line => line.contains("no accounts"))
+}
+
+test "a mistyped data folder is logged, and served all the same" with scenarios {
+  scenarios.run(main, autostart: false, () => {
+    password = password_of("ann")
+    expect try_password("ann", password) == 0
+    expect start_on("dta") is [line] and line.contains("dta")
+    expect try_sign_in("a", "ann", password) == wrong_password
+    expect not main_host().run_function(() => io.exists("dta"))
+
+    expect try_password("ann --data dta", password) == 0
+    sign_in("ann")
+    send_sigterm()
+    expect start_on("data") == []
+  })
+}
+
 // ## The lock
 
 test "a session locks its own mailbox, and no other" with scenarios {
