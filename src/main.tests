@@ -385,6 +385,31 @@ test "a mistyped data folder is logged, and served all the same" with scenarios 
   })
 }
 
+test "a start says that there are no accounts just when nobody can sign in" with scenarios {
+  scenarios.run(main, autostart: false, () => {
+    path = each(
+      "press",
+      "press/accounts",
+      "press/mail/ann/1.eml",
+      "press/accounts/.ann",
+      "press/accounts/Ann",
+      "press/accounts/ann~",
+      "press/accounts/ann/ann",
+      "press/accounts/ann",
+    )
+    write_file(path, accounts.hash_password(password_of("ann")))
+    if path.starts_with("press/accounts/") and each(false, true) {
+      main_host().run_function(() => {
+        file_details.make_symlink_below(io.Folder.open_to_edit("press"), "accounts/al", "al")
+      })
+    }
+
+    lines = start_on("press")
+    connect("a")
+    expect lines.size == if path == "press/accounts/ann" { 0 } else { 1 }
+  })
+}
+
 // ## The lock
 
 test "a session locks its own mailbox, and no other" with scenarios {
