@@ -73,6 +73,8 @@
   case is ignored, and its folder's name is in lower case.
 - `set-password` warns of old mail before it saves the password. Its count includes files that are
   unfinished, or can't be read or looked up. If it can't count at all, it warns of that and goes on.
+- An account is a file, or a link to one, with a valid name in lower case. The "no accounts" line is also
+  logged if data/accounts can't be listed, with the reason.
 - A password has at least 8 characters and at most 240 bytes, and can't be one of the most common.
 - A refused PASS closes the connection, unless it lacked a USER just before it. An unknown name and a
   wrong password get the same reply. After five wrong guesses, sign-ins are told to try again later.

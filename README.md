@@ -40,6 +40,9 @@ Then collect it with a mail program, or from another terminal:
   finish. The restored mailbox is free for one new session at once.
 - **Options.** `--data DIR` chooses another folder. `--idle-limit 30m` changes how long a client may
   stay silent or stop reading, which is ten minutes by default, the least that the RFC allows.
+- **A server that finds no accounts** at its start logs "found no accounts in the data folder DIR", so
+  look there if every password is refused. It still serves and creates nothing, and an account that's
+  added later works at once.
 - **One minute to sign in.** A client has a minute from its greeting to send the PASS that signs it
   in, and is then closed without a reply, whatever it has sent. That's shorter than the ten minutes
   that RFC 1939 asks for. A shorter idle limit still applies. Strangers who keep reconnecting can
@@ -155,7 +158,8 @@ the instant after the last check would be lost.
 - That an ID survives restarts, a restore, a QUIT that fails and renames that don't change what's
   sent, and that a revision or a corrected subject has a new one.
 - That a mailbox that's a link is refused.
-- That `set-password` warns of just the files that a new account can collect.
+- That `set-password` warns of just the files that a new account can collect, and that a start with no
+  accounts is logged.
 - That the files of a name's hash and mail are the right ones, that a wrong password is refused, and
   that no reply tells an outsider about someone's account, mail or session. Timing isn't compared.
 - That a session which has lost access or its folder is closed by any line, even one that isn't a

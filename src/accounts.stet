@@ -19,13 +19,24 @@ pub fn parse_name(text: Str) -> Name? { Name.of(text.lower_ascii()) }
 
 pub fn hash_password(password: Str) -> Text { account.check_and_hash(password, password_rules) }
 
-fn account_file(data: Path, name: Name) -> Path { "{data}/accounts/{name}" }
+fn accounts_folder(data: Path) -> Path { "{data}/accounts" }
+
+fn account_file(data: Path, name: Name) -> Path { "{accounts_folder(data)}/{name}" }
 
 pub fn exists(data: Path, name: Name) -> Bool { io.stat(account_file(data, name))?.kind == :file }
 
+// A file that can't be looked up lets nobody in, and mustn't hide the accounts after it.
+pub fn any_exists(data: Path) -> Bool {
+  names = io.list_names(accounts_folder(data)) catch io.Error { reason: :missing, .. } {
+    return false
+  }
+
+  names.any(text => Name.of(text) is some(name) and (exists(data, name) catch _ { false }))
+}
+
 // Creates the account if it's new.
 pub fn save(data: Path, name: Name, password_hash: Str) {
-  io.make_private_folders("{data}/accounts")
+  io.make_private_folders(accounts_folder(data))
   io.save_private(account_file(data, name), password_hash)
 }
 

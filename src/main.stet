@@ -44,6 +44,7 @@ fn serve(data: Path, address: net.Address, options: listener.Options) {
   // Nothing that's added beside the sessions can get round their claims.
   claim never uses files except [files.read, session.run]
 
+  log_if_no_accounts(data)
   account.reserve_hash_memory()
   with account.LoginCache = account.MemoryLoginCache.new() {
     has_listened = listener.serve(
@@ -56,6 +57,15 @@ fn serve(data: Path, address: net.Address, options: listener.Options) {
     )
     if not has_listened { tasks.quit(1) }
   }
+}
+
+// To clients, a mistyped --data looks like a wrong password, so only the log can tell staff.
+fn log_if_no_accounts(data: Path) {
+  has_accounts = accounts.any_exists(data) catch e {
+    return Log.line("found no accounts in the data folder {data}: {e}")
+  }
+
+  if not has_accounts { Log.line("found no accounts in the data folder {data}") }
 }
 
 fn set_password(data: Path, given_name: Str) {
