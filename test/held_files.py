@@ -162,8 +162,14 @@ def a_lease_does_not_hold_up_a_shutdown_or_cost_a_message():
 
 
 def a_note_is_the_same_message_after_a_kill_during_its_removal():
+    question = "Вопрос к переводчику о названии усадьбы в двенадцатой главе романа"
+    for subject in [b"Page 12", question.encode("cp1251"), b"\xfc" * 224]:
+        kill_during_removal(subject)
+
+
+def kill_during_removal(subject):
     """The lease holds QUIT at the point where the file has been set aside."""
-    path = add_translator("hal") / "Page 12.txt"
+    path = add_translator("hal") / os.fsdecode(subject + b".txt")
     path.write_text("Ann: farm or court?\n")
     command = [PROGRAM, "serve", "--listen", f"127.0.0.1:{PORT + 2}"]
     with contextlib.ExitStack() as stack:
@@ -179,6 +185,7 @@ def a_note_is_the_same_message_after_a_kill_during_its_removal():
     assert not path.exists()
 
     client = sign_in("hal")
+    assert client.top(1, 0)[1][0] == b"Subject: " + subject
     assert (client.retr(1), client.uidl(1)) == before
     client.dele(1)
     client.quit()
