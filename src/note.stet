@@ -46,7 +46,12 @@ const max_aside_title = 255 - (aside_start.size + aside_digits + 1) - ending.siz
 pub fn set_aside_name(file_name: Str, random: [u8]) -> Text {
   require random.size * 2 == aside_digits
   claim is_note(result) == is_note(file_name)
-  claim if title_of(file_name) is some(title) and title.size <= 224 { title_of(result) == title }
+
+  // **A subject of up to 224 bytes is kept,** going by the bytes that are sent. So is the ID, since
+  // the heading is all that it takes from a name.
+  claim if title_of(file_name) is some(title) and system.raw_name_bytes(title).size <= 224 {
+    title_of(result) == title and heading(result) == heading(file_name)
+  }
 
   prefix = "{aside_start}{codec.hex(random)}"
   title = title_of(file_name) else return prefix

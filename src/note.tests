@@ -45,3 +45,19 @@ test "setting a file aside doesn't change its heading" (start: List<u8>, random:
     "{prefix}{system.decode_file_name(start.first_items(40))}{each("", ".txt", ".TxT", ".eml")}"
   expect heading(set_aside_name(name, random)) == heading(name)
 }
+
+test "a subject of any bytes is kept up to 224, and a longer one still fits" (pattern: List<u8>) {
+  // The last of these is a character that a listing uses as an escape.
+  fillers: List<List<u8>> = [['x'], [0xfc], [0xe0], [0xe2, 0x82, 0xac], [0xf4, 0x8f, 0xbb, 0xbc]]
+  piece = pattern + fillers[each(0..fillers.size)]
+  title = List.filled_by(each(57, 66, 223, 224, 225, 251), at => piece[at % piece.size])
+  name = system.decode_file_name(concat([title, ".txt"]))
+  aside = set_aside_name(name, [0; 8])
+  expect system.encode_file_name(aside) is some(on_disk) and on_disk.size <= 255
+  if title.size <= 224 {
+    expect heading(aside) == heading(name)
+  } else {
+    expect subject_line(name).starts_with(subject_line(aside))
+    expect subject_line(aside).size >= "Subject: ".size + 221  // It may stop before a character.
+  }
+}
