@@ -32,6 +32,7 @@
 12. Every line of a note reaches me in the body of its message, and none is taken for a header.
 13. A file that isn't a note is sent exactly as it was before there were notes.
 14. A damaged file never keeps me from my other mail, and is never removed unread.
+15. A note with a subject of up to 224 bytes keeps that subject and its ID, however QUIT fails.
 
 ## Other rules
 - Messages are numbered oldest first by modification time, then by file name. One that arrives

@@ -72,8 +72,8 @@ The file stays as it is, and Ann gets this:
 - **Only the name decides.** Headers in a note's text arrive in its body, so give a file that has its
   own another ending, such as .eml.
 - **A QUIT that fails** may leave a note with "set-aside-", 16 hex digits and "-" before its name.
-  That's no part of the subject, and the note keeps its ID. But a subject of over 224 bytes is then
-  cut short, and gets a new ID.
+  That's no part of the subject, and the note keeps its ID. A subject of up to 224 bytes keeps every
+  byte, UTF-8 or not. A longer one is then cut short, and gets a new ID.
 
 ## Leaving mail on the server
 UIDL gives each message an ID, so a mail program that leaves mail for a second computer only downloads
@@ -116,7 +116,8 @@ rules below rely on are only tested. One is reading a command and its numbers fr
   line, and no other file does. The subject has no ASCII control character. Whatever the name and the
   text, the headers end at that empty line, and all of the text follows as the body. QUIT sets a file
   aside under a new name before removing it. A note is still a note under that name, and no other file
-  becomes one. That the subject matches the file's name is only tested.
+  becomes one. If its subject has up to 224 bytes, its headers are the same under that name. That the
+  subject matches the file's name, and that the new name fits on a disk, are only tested.
 - **IDs.** Two messages have the same ID exactly when their files had the same checksum and modification
   time at sign-in, in whole seconds. Two notes also need headers with the same checksum, and a note
   never shares an ID with a file that isn't one. An ID has 1 to 70 characters from ! to ~. UIDL with a

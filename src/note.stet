@@ -55,7 +55,19 @@ pub fn set_aside_name(file_name: Str, random: [u8]) -> Text {
 
   prefix = "{aside_start}{codec.hex(random)}"
   title = title_of(file_name) else return prefix
-  "{prefix}-{title.first_bytes(max_aside_title)}{ending}"
+  kept = cut_to_fit(title)
+  aside = "{prefix}-{kept}{ending}"
+  prove title_of(aside) == kept
+  aside
+}
+
+// It goes by the bytes on disk, since a listing spells each one that isn't UTF-8 with four.
+fn cut_to_fit(title: Str) -> Text {
+  claim if system.raw_name_bytes(title).size <= 224 { result == title }
+
+  bytes = system.raw_name_bytes(title)
+  if bytes.size <= max_aside_title { return title }
+  system.decode_file_name(bytes[..max_aside_title].trim_partial_char())
 }
 
 fn strip_aside_prefix(stem: Str) -> Str? {
