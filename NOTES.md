@@ -1,14 +1,7 @@
 # Notes
 
 ## Open questions
-- **Should renaming a note change its ID?** The ticket doesn't mention IDs. It does here, or a corrected
-  subject would hide behind the old ID (rule 9). For the same reason, a .txt file that was collected
-  before there were notes is downloaded once more, now with its headers.
-- **May a note's subject differ from its file's name after a failed QUIT?** The ticket says that it's the
-  name at sign-in. But QUIT renames a file before removing it, and one that's left that way has to keep
-  its ID (rule 9). So the prefix that QUIT adds is left out of the subject. A subject of over 224 bytes
-  doesn't fit beside it, and is then cut short, under a new ID. Removing such a note without renaming it
-  would avoid that, but could lose a revision (rule 2).
+None.
 
 ## What must always hold
 1. My mail is only removed when I have marked it and then signed off with QUIT. A dropped
@@ -48,6 +41,7 @@
   time, in whole seconds, and either neither is a note or both are notes with the same subject.
   Identical copies keep their own numbers and marks. Within a session, a number's ID is the one from
   sign-in, whatever happens to its file.
+- Renaming a note changes its ID if it changes its subject, so that a corrected one isn't hidden.
 - UIDL lists the messages that LIST does, and refuses the numbers that LIST does.
 - TOP sends a message up to and including its first empty line, and then as many lines as were asked
   for. With no empty line, or too few lines, it sends all of it. A line is empty if nothing comes
@@ -69,7 +63,8 @@
 - A QUIT that crashes or fails partway may leave some messages that were marked, or their revisions.
   They're still offered, though their files may be named set-aside-… from then on. A note is still a
   note, since it's named "set-aside-", 16 lower-case hex digits, "-", and its subject and ".txt". That
-  prefix is never part of a subject, even if staff wrote it.
+  prefix is never part of a subject, even if staff wrote it. A subject of over 224 bytes is then cut to
+  fit, though never inside a UTF-8 character, and the note gets a new ID.
 - A name has 1 to 40 ASCII letters, digits or any of `. _ - @`, and can't begin with a period. Its
   case is ignored, and its folder's name is in lower case.
 - `set-password` warns of old mail before it saves the password. Its count includes files that are

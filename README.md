@@ -96,6 +96,16 @@ what it doesn't have. If both check at once, one is refused with `[IN-USE]` and 
 - **A preview** by TOP reads the whole file on the server, to check that it's still the listed message.
   So it takes longer for a huge chapter, though other sessions go on meanwhile.
 
+## Limits
+- A note whose name begins with a period, such as "...und dann.txt", is hidden, and is never sent.
+- Backups and unfinished uploads, such as "P.txt~" and "c.eml.filepart", are delivered, unless their
+  names are hidden.
+- The minute's wait goes by a file's modification time, so a plain copy that's dated by a wrong clock
+  can be collected in part, and lost.
+- A QUIT that's sent ahead counts, even if the client never reads its downloads.
+- A marked file that staff rename stays, and QUIT still says +OK.
+- A note's long lines aren't wrapped, and some mail programs refuse lines of over 998 bytes.
+
 ## What's proved
 The proofs stop at the libraries for files, connections, passwords and checksums. Two jobs that the
 rules below rely on are only tested. One is reading a command and its numbers from a line, except as
