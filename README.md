@@ -72,8 +72,8 @@ The file stays as it is, and Ann gets this:
 - **Only the name decides.** Headers in a note's text arrive in its body, so give a file that has its
   own another ending, such as .eml.
 - **A QUIT that fails** may leave a note with "set-aside-", 16 hex digits and "-" before its name.
-  That's no part of the subject, and the note keeps its ID. A subject of up to 224 bytes keeps every
-  byte, UTF-8 or not. A longer one is then cut short, and gets a new ID.
+  That's no part of the subject. A subject of up to 224 bytes keeps every byte and its ID, UTF-8 or
+  not. A longer one is then cut short, and gets a new ID.
 
 ## Leaving mail on the server
 UIDL gives each message an ID, so a mail program that leaves mail for a second computer only downloads
@@ -142,12 +142,13 @@ rules below rely on are only tested. One is reading a command and its numbers fr
   and the whole password that was sent is only tested. The folder is locked, exclusively, before it's
   listed.
 - **Damaged files.** A mailbox only fails to open if its folder can't be opened, locked or listed, or
-  the library reports too many open files, a held file or a stop. That the files beside a
-  damaged one are all offered is only tested.
+  the library reports too many open files, a held file or a shutdown. That the files beside a damaged
+  one are all offered is only tested.
 - **Losing access.** A signed-in command is only carried out, QUIT included, if the account's file was
   read after it arrived, and still held the hash that the session began with.
-- **A replaced folder.** Nor is it carried out unless the mailbox's place was looked up after it arrived,
-  and had the device and inode of the session's folder.
+- **A replaced folder.** A signed-in command is only carried out, QUIT included, if the mailbox's place
+  was looked up after it arrived, and had the device and inode of the folder that was opened for that
+  translator.
 
 ## What's checked on every call
 Staff can change a file at any time, so each download, preview and removal compares its inode, size,
