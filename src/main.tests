@@ -178,7 +178,7 @@ test "old mail that can't be looked at still gets a warning, and the password is
     expect warning_for("ann") == old_mail_warning("ann", "3 files")
 
     remove_file("data/accounts/ann")
-    main_host().run_function(() => file_details.chmod("data/mail/ann", 0o400))
+    chmod("data/mail/ann", 0o400)
     expect warning_for("ann").starts_with("warning: can't tell whether the folder holds old mail: ")
     expect read_file("data/accounts/ann") is not none
   })
@@ -314,8 +314,11 @@ test "no reply tells an outsider about ann's account, mail or session" with scen
     match each(Secret.all) {
       :has_mail => for name in all_files { deliver(name, "for ann\n") }
       :is_signed_in => sign_in("ann")
-      :has_no_mailbox => main_host().run_function(() => io.remove("data/mail/ann"))
-      :has_a_link => link_mailbox("ann", "bo")
+      :has_no_mailbox => remove_folder("data/mail/ann")
+      :has_a_link => {
+        remove_folder("data/mail/ann")
+        link("data/mail/ann", "bo")
+      }
       :has_no_account => remove_file("data/accounts/ann")
     }
 
@@ -327,19 +330,18 @@ test "no reply tells an outsider about ann's account, mail or session" with scen
 
 const cannot_open = "-ERR can't open the mailbox"
 
-// Replaces the translator's empty mailbox with a symbolic link.
-fn link_mailbox(name: Str, target: Str) {
-  main_host().run_function(() => {
-    io.remove("data/mail/{name}")
-    file_details.make_symlink_below(io.Folder.open_to_edit("data"), "mail/{name}", target)
-  })
+fn remove_folder(path: Path) { main_host().run_function(() => io.remove_tree(path)) }
+
+fn chmod(path: Path, mode: Int) {
+  main_host().run_function(() => file_details.chmod(path, mode))
 }
 
 test "a mailbox that's a link is refused and logged, wherever it leads" with scenarios {
   with_server(() => {
     write_file("data/mail/bo/1.eml", "for bo\n")
     write_file("data/mail/spare/1.eml", "for nobody\n")
-    link_mailbox("ann", each("bo", "../mail/bo", "spare", ".", "../accounts", "ann", "gone"))
+    remove_folder("data/mail/ann")
+    link("data/mail/ann", each("bo", "../mail/bo", "spare", ".", "../accounts", "ann", "gone"))
     since = checkpoint()
     expect try_sign_in("a", "ann", "a guess") == wrong_password
     expect try_sign_in("a", "ann", password_of("ann")) == cannot_open
@@ -398,11 +400,7 @@ test "a start says that there are no accounts just when nobody can sign in" with
       "press/accounts/ann",
     )
     write_file(path, accounts.hash_password(password_of("ann")))
-    if path.starts_with("press/accounts/") and each(false, true) {
-      main_host().run_function(() => {
-        file_details.make_symlink_below(io.Folder.open_to_edit("press"), "accounts/al", "al")
-      })
-    }
+    if path.starts_with("press/accounts/") and each(false, true) { link("press/accounts/al", "al") }
 
     lines = start_on("press")
     connect("a")
@@ -697,21 +695,21 @@ test "hidden files and folders aren't messages" with scenarios {
   })
 }
 
-// Puts a symbolic link in ann's mailbox.
-fn link(name: Str, target: Str) {
+// Makes a symbolic link.
+fn link(path: Str, target: Str) {
   main_host().run_function(() => {
-    file_details.make_symlink_below(io.Folder.open_to_edit("data"), "mail/ann/{name}", target)
+    file_details.make_symlink_below(io.Folder.open_to_edit("."), path, target)
   })
 }
 
 test "links and pipes aren't messages, and don't hold up the rest" with scenarios {
   with_mail(() => {
-    link("to-bo", "../bo/1.eml")
-    link("to-folder", "../bo")
-    link("to-hash", "../../accounts/bo")
-    link("to-itself", "to-itself")
-    link("to-message", "2.eml")
-    link("to-nothing", "gone.eml")
+    link("data/mail/ann/to-bo", "../bo/1.eml")
+    link("data/mail/ann/to-folder", "../bo")
+    link("data/mail/ann/to-hash", "../../accounts/bo")
+    link("data/mail/ann/to-itself", "to-itself")
+    link("data/mail/ann/to-message", "2.eml")
+    link("data/mail/ann/to-nothing", "gone.eml")
     main_host().run_function(() => file_details.make_pipe("data/mail/ann/pipe", 0o600))
     before = files_left()
     sign_in("ann")
@@ -728,7 +726,7 @@ test "a link that takes a listed message's place is neither followed nor removed
   with_mail(() => {
     sign_in("ann")
     remove_file("data/mail/ann/1.eml")
-    link("1.eml", "../bo/1.eml")
+    link("data/mail/ann/1.eml", "../bo/1.eml")
     expect ask("ann", "RETR 1") == "-ERR that message can't be read now, sign in again"
     mark(1)
     sign_off("ann")
@@ -739,7 +737,7 @@ test "a link that takes a listed message's place is neither followed nor removed
 
 test "a file that can't be read is logged, and doesn't hold up the rest" with scenarios {
   with_mail(() => {
-    main_host().run_function(() => file_details.chmod("data/mail/ann/2.eml", 0))
+    chmod("data/mail/ann/2.eml", 0)
     since = checkpoint()
     sign_in("ann")
     expect ask("ann", "STAT") == "+OK 2 12"
@@ -872,11 +870,8 @@ test "a file that staff own only waits if it was written within a minute" with s
   with_server(() => {
     (age, count) = each((24h, 1), (61s, 1), (59s, 0), (-59s, 0), (-24h, 1))
     deliver("1.eml", "one\n")
-    main_host().run_function(() => {
-      time = system.FileTime.of(Clock.now() - age)
-      file_details.set_times("data/mail/ann/1.eml", time, time)
-    })
-
+    written = system.FileTime.of(Clock.now() - age)
+    set_time("1.eml", written.seconds, written.subsecond_nanos)
     set_up(:staffs_own_files, "data/mail/ann/1.eml")
     expect collect_all().size == count
   })
@@ -898,8 +893,7 @@ test "numbers go by age and then by name, even for odd times and names" with sce
     oldest_first = [("z", -86_400), ("a b\n", 0), ("b".repeat(255), 0), ("é", 0), ("0", 1 << 33)]
     for index, (name, seconds) in reverse oldest_first {
       deliver(name, "{index + 1}\r\n")
-      time = system.FileTime.from_seconds(seconds)
-      main_host().run_function(() => file_details.set_times("data/mail/ann/{name}", time, time))
+      set_time(name, seconds)
     }
 
     sign_in("ann")
@@ -925,10 +919,6 @@ fn id_of(number: Int, client: Str = "ann") -> Text {
 fn set_time(file_name: Str, seconds: Int, nanos: Int = 0) {
   time = system.FileTime.from_seconds(seconds, nanos)
   main_host().run_function(() => file_details.set_times("data/mail/ann/{file_name}", time, time))
-}
-
-fn rename(from: Str, to: Str) {
-  main_host().run_function(() => io.rename("data/mail/ann/{from}", "data/mail/ann/{to}"))
 }
 
 test "UIDL lists and refuses the numbers that LIST does" with scenarios {
@@ -989,7 +979,7 @@ test "a number keeps its ID from sign-in, whatever happens to its file" with sce
     revise_unseen("1.eml", "uno\r\n")
     remove_file("data/mail/ann/2.eml")
     set_time("3.eml", 0)
-    rename("4.eml", "0.eml")
+    move("data/mail/ann/4.eml", "data/mail/ann/0.eml")
     expect ask("ann", "UIDL") == before
     for number in 1..=4 { expect before.contains("\n{number} {id_of(number)}\r") }
   })
@@ -1001,7 +991,7 @@ test "IDs survive any ending of a session, and other messages' coming and going"
     before = [id_of(2), id_of(3)]
     interrupt(each(Ending.all))
     remove_file("data/mail/ann/1.eml")
-    rename("2.eml", "0.eml")
+    move("data/mail/ann/2.eml", "data/mail/ann/0.eml")
     deliver("4.eml", "four\n")
     expect try_sign_in("b", "ann", password_of("ann")) == signed_in
     expect [id_of(1, "b"), id_of(2, "b")] == before
@@ -1129,7 +1119,7 @@ test "a revision that only its text gives away isn't sent under the old number" 
 test "a file whose permissions alone have changed is still the same message" with scenarios {
   with_mail(() => {
     sign_in("ann")
-    main_host().run_function(() => file_details.chmod("data/mail/ann/1.eml", 0o400))
+    chmod("data/mail/ann/1.eml", 0o400)
     expect ask("ann", "RETR 1") == "+OK 5 octets\r\none\r\n."
     mark(1)
     sign_off("ann")
@@ -1152,9 +1142,11 @@ test "a number never stands for a file that was changed after sign-in" with scen
 
 const long_chapter_lines = 50_000
 
+fn long_chapter() -> Text { "A line of the chapter.\n".repeat(long_chapter_lines) }
+
 // Sends the commands and reads nothing, which leaves the server in the middle of a long chapter.
-fn stall_in_long_chapter(commands: Str) -> net.Conn {
-  deliver("long.eml", "A line of the chapter.\n".repeat(long_chapter_lines))
+fn stall_in_long_chapter(commands: Str, text: Str = long_chapter()) -> net.Conn {
+  deliver("long.eml", text)
   socket = net.connect("127.0.0.1", 8090)
   socket.add("USER ann\r\nPASS {password_of("ann")}\r\n{commands}".bytes)
   wait(1s)
@@ -1201,7 +1193,8 @@ test "a client that stops reading loses the lock at the idle limit" with scenari
 const top_follows = "+OK top of message follows\r\n"
 const cannot_read = "-ERR that message can't be read now, sign in again"
 
-// The reply to TOP, worked out from the ticket's words and the lines that RETR sends.
+// The reply to TOP, worked out from the lines that RETR sends. It's those up to the first empty
+// one, and then as many as were asked for.
 fn plain_preview(text: [u8], body_lines: Int) -> List<u8> {
   retr_lines = plain_reply(text).split('\n').map(line => concat([line, "\n"]))
   var reply = copy top_follows.bytes, is_in_body = false, lines_sent = 0
@@ -1244,10 +1237,10 @@ test "TOP refuses a file that has changed or gone, even past the lines asked for
 
     sign_in("ann")
     remove_file("data/mail/ann/1.eml")
-    rename("2.eml", "two.eml")
+    move("data/mail/ann/2.eml", "data/mail/ann/two.eml")
     revise_unseen("4.eml", "{start}final\n")
     deliver("5.eml", "{start}draft\nand more\n")
-    main_host().run_function(() => file_details.chmod("data/mail/ann/6.eml", 0o400))
+    chmod("data/mail/ann/6.eml", 0o400)
     for number in [1, 2, 4, 5] { expect ask("ann", "TOP {number} 0") == cannot_read }
 
     expect ask("ann", "TOP 6 0") == "{top_follows}Subject: Four\r\n\r\n."
@@ -1256,11 +1249,8 @@ test "TOP refuses a file that has changed or gone, even past the lines asked for
 
 test "a preview isn't finished if its file's last line is revised meanwhile" with scenarios {
   with_server(() => {
-    start = "Subject: Long\n\n" + "A line of the chapter.\n".repeat(long_chapter_lines)
-    deliver("long.eml", "{start}draft\n")
-    socket = net.connect("127.0.0.1", 8090)
-    socket.add("USER ann\r\nPASS {password_of("ann")}\r\nTOP 1 20000\r\nDELE 1\r\nQUIT\r\n".bytes)
-    wait(1s)
+    start = "Subject: Long\n\n" + long_chapter()
+    socket = stall_in_long_chapter("TOP 1 20000\r\nDELE 1\r\nQUIT\r\n", "{start}draft\n")
     revise_unseen("long.eml", "{start}final\n")
 
     var received = List<u8>()
@@ -1437,7 +1427,7 @@ test "a marked file that can't be read to check it is kept, under its own name" 
     sign_in("ann")
     mark(1)
     mark(2)
-    main_host().run_function(() => file_details.chmod("data/mail/ann/1.eml", 0))
+    chmod("data/mail/ann/1.eml", 0)
     expect ask("ann", "QUIT") == "-ERR some deleted messages not removed"
     expect files_left() == ["1.eml", "3.eml"]
   })
@@ -1503,7 +1493,7 @@ test "QUIT says so if it can't remove a message, and still frees the lock" with 
   with_mail(() => {
     sign_in("ann")
     mark(1)
-    main_host().run_function(() => file_details.chmod("data/mail/ann", 0o500))
+    chmod("data/mail/ann", 0o500)
     expect ask("ann", "QUIT") == "-ERR some deleted messages not removed"
     sign_in("ann")
     expect files_left() == all_files
@@ -1592,7 +1582,7 @@ test "a note that's renamed during a session gets its new subject in the next" w
   with_server(() => {
     deliver("Page 12.txt", "farm?\n")
     sign_in("ann")
-    rename("Page 12.txt", "Page 121.txt")
+    move("data/mail/ann/Page 12.txt", "data/mail/ann/Page 121.txt")
     expect ask("ann", "LIST 1") == "+OK 1 120"
     for command in ["RETR 1", "TOP 1 0"] { expect ask("ann", command) == cannot_read }
 
@@ -1619,7 +1609,7 @@ test "a rename changes an ID just when it changes what's sent" with scenarios {
     var seen = List<(Text, Text)>()
     deliver(".new", each("", "farm?\n"))
     for name in names {
-      rename(files_left()[0], name)
+      move("data/mail/ann/{files_left()[0]}", "data/mail/ann/{name}")
       sign_in("ann")
       seen.push((id_of(1), ask("ann", "RETR 1")))
       sign_off("ann")
@@ -1736,7 +1726,7 @@ fn revoke(revocation: Revocation) {
       expect try_password("ann", "another ann's secret") == 0
     }
     :damaged => write_file("data/accounts/ann", "")
-    :unreadable => main_host().run_function(() => file_details.chmod("data/accounts/ann", 0))
+    :unreadable => chmod("data/accounts/ann", 0)
   }
 }
 
@@ -1796,10 +1786,10 @@ fn replace_mailbox(replacement: Replacement) {
     :mail_restored => restore("data/mail", "old")
     :data_restored => restore("data", "old")
     :moved => move("data/mail/ann", "old")
-    :removed => main_host().run_function(() => io.remove_tree("data/mail/ann"))
+    :removed => remove_folder("data/mail/ann")
     :link_to_it => {
       move("data/mail/ann", "data/mail/old")
-      link_mailbox("ann", "old")
+      link("data/mail/ann", "old")
     }
     :file => {
       move("data/mail/ann", "old")
@@ -1832,7 +1822,7 @@ test "a session goes on while its own folder is in place, whatever else changes"
     restore("data/mail/bo", "old-bo")
     restore("data/accounts", "old-accounts")
     deliver("archive/old.eml", "long ago")
-    main_host().run_function(() => file_details.chmod("data/mail/ann", 0o700))
+    chmod("data/mail/ann", 0o700)
     sign_off("ann")
     expect files_left() == ["2.eml", "3.eml", "archive"]
   })
