@@ -6,8 +6,10 @@ import server/scenarios {
   run_command, send_sigterm, set_disk_fault, start, wait, write_bytes, write_bytes_until,
   write_file,
 }
-
-const greeting = "+OK mail drop ready\r\n"
+import ./scenes/helpers/replies {
+  account_changed, busy, cannot_open, cannot_read, capabilities, greeting, locked, mailbox_replaced,
+  no_such_message, not_all_removed, signed_in, top_follows, wrong_password,
+}
 
 // Starts the server with empty mailboxes for ann and bo.
 fn with_server(scene: fn()) {
@@ -26,7 +28,7 @@ fn send(client: Str, text: Str) -> Text { write_bytes(client, text, 5s).bytes().
 // Sends one command, and returns the reply without its last line ending.
 fn ask(client: Str, command: Str) -> Text { send(client, "{command}\r\n").trim_suffix("\r\n") }
 
-fn connect(client: Str) { expect send(client, "") == greeting }
+fn connect(client: Str) { expect send(client, "") == "{greeting}\r\n" }
 
 fn is_closed_in_silence(client: Str) -> Bool {
   reply = write_bytes(client, "", 1s)
@@ -186,10 +188,6 @@ test "old mail that can't be looked at still gets a warning, and the password is
 
 // ## Signing in
 
-const signed_in = "+OK signed in"
-const locked = "-ERR [IN-USE] the mailbox is locked by another session"
-const wrong_password = "-ERR wrong name or password"
-
 // Opens a new connection, and returns the reply to PASS. The server has to hang up after a refusal.
 fn try_sign_in(client: Str, name: Str, password: Str) -> Text {
   connect(client)
@@ -249,8 +247,6 @@ test "PASS has to follow USER" with scenarios {
     expect ask("a", "PASS {password_of("ann")}") == "-ERR send USER first"
   })
 }
-
-const capabilities = "+OK capabilities follow\r\nTOP\r\nUIDL\r\nUSER\r\nRESP-CODES\r\n."
 
 test "CAPA works at any time, and changes nothing about a sign-in" with scenarios {
   with_server(() => {
@@ -327,8 +323,6 @@ test "no reply tells an outsider about ann's account, mail or session" with scen
     expect outsiders_replies() == before
   })
 }
-
-const cannot_open = "-ERR can't open the mailbox"
 
 fn remove_folder(path: Path) { main_host().run_function(() => io.remove_tree(path)) }
 
@@ -462,8 +456,6 @@ test "of those who sign in at once, exactly one gets the mailbox" with scenarios
 
 // ## A full server
 
-const busy = "-ERR the server is busy, try again later\r\n"
-
 // The real server, but with room for two clients where it would have thousands.
 fn serve_two_clients() -> u8 {
   options = cli.read<Options>("maildrop") catch _ { return 2 }
@@ -491,7 +483,7 @@ test "a full server turns a newcomer away, and never drops a translator for them
     sign_in("bo")
     wait(each(0s, 30s, 9m))
     reply = write_bytes_until("newcomer", "", 30s, so_far => so_far.is_closed())
-    expect reply.bytes() == busy
+    expect reply.bytes() == "{busy}\r\n"
     expect reply.is_closed()
     expect ask("ann", "STAT") == "+OK 0 0"
     expect ask("bo", "STAT") == "+OK 1 8"
@@ -676,9 +668,7 @@ test "STAT and LIST give the sizes that will arrive" with scenarios {
     expect ask("ann", "STAT") == "+OK 3 18"
     expect ask("ann", "LIST") == "+OK 3 messages\r\n1 5\r\n2 6\r\n3 7\r\n."
     expect ask("ann", "LIST 2") == "+OK 2 6"
-    for number in [0, 4, Int.max_value()] {
-      expect ask("ann", "LIST {number}") == "-ERR no such message"
-    }
+    for number in [0, 4, Int.max_value()] { expect ask("ann", "LIST {number}") == no_such_message }
 
     sign_in("bo")
     expect ask("bo", "STAT") == "+OK 1 8"
@@ -727,7 +717,7 @@ test "a link that takes a listed message's place is neither followed nor removed
     sign_in("ann")
     remove_file("data/mail/ann/1.eml")
     link("data/mail/ann/1.eml", "../bo/1.eml")
-    expect ask("ann", "RETR 1") == "-ERR that message can't be read now, sign in again"
+    expect ask("ann", "RETR 1") == cannot_read
     mark(1)
     sign_off("ann")
     expect files_left() == all_files
@@ -929,7 +919,7 @@ test "UIDL lists and refuses the numbers that LIST does" with scenarios {
     mark(2)
     expect ask("ann", "UIDL") == "+OK 2 messages\r\n1 {one}\r\n3 {three}\r\n."
     for number in [0, 2, 4, Int.max_value()] {
-      expect ask("ann", "UIDL {number}") == "-ERR no such message"
+      expect ask("ann", "UIDL {number}") == no_such_message
     }
 
     mark(1)
@@ -1049,7 +1039,7 @@ test "RETR sends the message, with its leading periods doubled" with scenarios {
     expect ask("ann", "RETR 4") == "+OK 0 octets\r\n."
     expect ask("ann", "RETR 5")
       == "+OK 37 octets\r\nSubject: ch. 5\r\n\r\n..\r\n....and then\r\n..\r\n."
-    for number in [0, 6] { expect ask("ann", "RETR {number}") == "-ERR no such message" }
+    for number in [0, 6] { expect ask("ann", "RETR {number}") == no_such_message }
   })
 }
 
@@ -1109,7 +1099,7 @@ test "a revision that only its text gives away isn't sent under the old number" 
   with_mail(() => {
     sign_in("ann")
     revise_unseen("1.eml", "uno\r\n")
-    expect ask("ann", "RETR 1") == "-ERR that message can't be read now, sign in again"
+    expect ask("ann", "RETR 1") == cannot_read
     sign_off("ann")
     sign_in("ann")
     expect ask("ann", "RETR 1") == "+OK 5 octets\r\nuno\r\n."
@@ -1132,9 +1122,7 @@ test "a number never stands for a file that was changed after sign-in" with scen
     sign_in("ann")
     deliver("1.eml", "uno\r\n")
     remove_file("data/mail/ann/2.eml")
-    for number in [1, 2] {
-      expect ask("ann", "RETR {number}") == "-ERR that message can't be read now, sign in again"
-    }
+    for number in [1, 2] { expect ask("ann", "RETR {number}") == cannot_read }
 
     expect ask("ann", "RETR 3") == "+OK 7 octets\r\nthree\r\n."
   })
@@ -1190,14 +1178,11 @@ test "a client that stops reading loses the lock at the idle limit" with scenari
 
 // ## Previewing
 
-const top_follows = "+OK top of message follows\r\n"
-const cannot_read = "-ERR that message can't be read now, sign in again"
-
 // The reply to TOP, worked out from the lines that RETR sends. It's those up to the first empty
 // one, and then as many as were asked for.
 fn plain_preview(text: [u8], body_lines: Int) -> List<u8> {
   retr_lines = plain_reply(text).split('\n').map(line => concat([line, "\n"]))
-  var reply = copy top_follows.bytes, is_in_body = false, lines_sent = 0
+  var reply = concat([top_follows, "\r\n"]), is_in_body = false, lines_sent = 0
   for line in retr_lines[1..retr_lines.size - 2] {
     if is_in_body and lines_sent == body_lines { break }
     reply.extend(line)
@@ -1243,7 +1228,7 @@ test "TOP refuses a file that has changed or gone, even past the lines asked for
     chmod("data/mail/ann/6.eml", 0o400)
     for number in [1, 2, 4, 5] { expect ask("ann", "TOP {number} 0") == cannot_read }
 
-    expect ask("ann", "TOP 6 0") == "{top_follows}Subject: Four\r\n\r\n."
+    expect ask("ann", "TOP 6 0") == "{top_follows}\r\nSubject: Four\r\n\r\n."
   })
 }
 
@@ -1255,7 +1240,7 @@ test "a preview isn't finished if its file's last line is revised meanwhile" wit
 
     var received = List<u8>()
     expect read_to_end(socket, edit received) fails _  // The connection is reset.
-    expect received.contains("{top_follows}Subject: Long\r\n\r\nA line of the chapter.\r\n")
+    expect received.contains("{top_follows}\r\nSubject: Long\r\n\r\nA line of the chapter.\r\n")
     expect not received.contains("\r\n.\r\n")
     expect files_left() == ["long.eml"]
   })
@@ -1269,7 +1254,9 @@ test "a preview that races a revision is either the listed text or unfinished" w
       tasks.all(() => send("ann", "TOP 1 0\r\n"), () => revise_unseen("1.eml", "Subject: final"))
     })
 
-    if reply.ends_with("\r\n.\r\n") { expect reply == "{top_follows}Subject: draft\r\n\r\n.\r\n" }
+    if reply.ends_with("\r\n.\r\n") {
+      expect reply == "{top_follows}\r\nSubject: draft\r\n\r\n.\r\n"
+    }
   })
 }
 
@@ -1306,7 +1293,7 @@ test "a marked message is hidden, and the others keep their numbers" with scenar
     expect ask("ann", "LIST") == "+OK 2 messages\r\n1 5\r\n3 7\r\n."
     expect ask("ann", "RETR 3") == "+OK 7 octets\r\nthree\r\n."
     for command in ["LIST 2", "RETR 2", "TOP 2 0", "DELE 2", "DELE 0", "DELE 4"] {
-      expect ask("ann", command) == "-ERR no such message"
+      expect ask("ann", command) == no_such_message
     }
   })
 }
@@ -1418,7 +1405,7 @@ test "a marked file that staff have opened to revise is kept" with scenarios {
     main_host().run_function(() => revising.add("and a correction\n"))
     expect files_left() == ["1.eml", "3.eml"]
     expect read_file("data/mail/ann/1.eml") == "one\r\nand a correction\n"
-    expect reply == "-ERR some deleted messages not removed"
+    expect reply == not_all_removed
   })
 }
 
@@ -1428,7 +1415,7 @@ test "a marked file that can't be read to check it is kept, under its own name" 
     mark(1)
     mark(2)
     chmod("data/mail/ann/1.eml", 0)
-    expect ask("ann", "QUIT") == "-ERR some deleted messages not removed"
+    expect ask("ann", "QUIT") == not_all_removed
     expect files_left() == ["1.eml", "3.eml"]
   })
 }
@@ -1444,10 +1431,10 @@ test "whichever call fails on a file during QUIT, the other marked one goes" wit
     reply = send("ann", "QUIT\r\n")
     if has_disk_call_failed() { expect working_calls < max_disk_calls }
 
-    if reply == account_changed or reply == mailbox_replaced {
+    if reply == "{account_changed}\r\n" or reply == "{mailbox_replaced}\r\n" {
       expect files_left() == all_files
     } else if since.was_logged("can't remove a message") {
-      expect reply == "-ERR some deleted messages not removed\r\n"
+      expect reply == "{not_all_removed}\r\n"
       expect files_left() == ["1.eml", "2.eml"] or files_left() == ["2.eml", "3.eml"]
     } else {
       expect files_left() == ["2.eml"]
@@ -1494,7 +1481,7 @@ test "QUIT says so if it can't remove a message, and still frees the lock" with 
     sign_in("ann")
     mark(1)
     chmod("data/mail/ann", 0o500)
-    expect ask("ann", "QUIT") == "-ERR some deleted messages not removed"
+    expect ask("ann", "QUIT") == not_all_removed
     sign_in("ann")
     expect files_left() == all_files
   })
@@ -1690,8 +1677,6 @@ test "whoever signed in with a stolen password is shut out once it's changed" wi
   })
 }
 
-const account_changed = "-ERR can't confirm your account, sign in again\r\n"
-
 // A line of every kind, including those that aren't commands.
 fn any_line() -> Text {
   each(
@@ -1737,7 +1722,7 @@ test "once its password no longer counts, any line ends a session, and no other"
     mark(1)
     revoke(each(Revocation.all))
     reply = write_bytes("ann", "{any_line()}\r\nQUIT\r\n", 5s)
-    expect reply.bytes().utf8_lossy() == account_changed
+    expect reply.bytes().utf8_lossy() == "{account_changed}\r\n"
     expect reply.is_closed()
     expect files_left() == all_files
     expect ask("bo", "STAT") == "+OK 1 8"
@@ -1748,8 +1733,6 @@ test "once its password no longer counts, any line ends a session, and no other"
 }
 
 // ## Replacing a mailbox's folder
-
-const mailbox_replaced = "-ERR can't confirm your mailbox, sign in again\r\n"
 
 fn move(from: Path, to: Path) { main_host().run_function(() => io.rename(from, to)) }
 
@@ -1809,7 +1792,7 @@ test "once its folder isn't in the mailbox's place, any line ends a session" wit
     replace_mailbox(each(Replacement.all))
     copies = scenarios.count_files_containing(".two")
     reply = write_bytes("ann", "{any_line()}\r\nQUIT\r\n", 5s)
-    expect reply.bytes().utf8_lossy() == mailbox_replaced
+    expect reply.bytes().utf8_lossy() == "{mailbox_replaced}\r\n"
     expect reply.is_closed()
     expect scenarios.count_files_containing(".two") == copies
   })
@@ -1856,7 +1839,7 @@ test "however staff swap folders, only the session on the one in place goes on" 
         :noop(version) if not sessions.has(version) => {}
         :noop(version) if version == in_place => expect ask("on-{version}", "NOOP") == "+OK"
         :noop(version) => {
-          expect send("on-{version}", "NOOP\r\n") == mailbox_replaced
+          expect send("on-{version}", "NOOP\r\n") == "{mailbox_replaced}\r\n"
           sessions.swap_remove(version)
         }
       }
@@ -1883,7 +1866,7 @@ test "a QUIT that races a restore removes all or nothing, and spares the backup"
 
     in_old_folder = main_host().run_function(() => io.list_names("old"))
     expect (reply == "+OK goodbye\r\n" and in_old_folder == ["2.eml"])
-      or (reply == mailbox_replaced and in_old_folder == all_files)
+      or (reply == "{mailbox_replaced}\r\n" and in_old_folder == all_files)
     expect ask("b", "STAT") == "+OK 3 18"
     expect files_left() == all_files
   })
@@ -1895,7 +1878,7 @@ test "a download outlasts a restore, but the commands sent behind it don't" with
     restore("data/mail/ann", "old")
     var received = List<u8>()
     read_to_end(socket, edit received)
-    expect received.ends_with("\r\n.\r\n{mailbox_replaced}")
+    expect received.ends_with("\r\n.\r\n{mailbox_replaced}\r\n")
     expect read_file("old/long.eml") is not none
   })
 }
@@ -1959,19 +1942,19 @@ fn Model.take_step(edit self, step: Step) {
       mark(number)
       @marked.push(name)
     } else {
-      expect ask("ann", "DELE {number}") == "-ERR no such message"
+      expect ask("ann", "DELE {number}") == no_such_message
     }
     :retr(number) => {
       expect ask("ann", "RETR {number}") == match @find(number) {
         some(name) => "+OK {message_of(name).size} octets\r\n{message_of(name)}."
-        none => "-ERR no such message"
+        none => no_such_message
       }
     }
     :top(number) => {
       expect ask("ann", "TOP {number} 0") == match @find(number) {
-        some(name) if is_note(name) => "{top_follows}{headers_of(name)}."
-        some(name) => "{top_follows}{text_of(name)}."
-        none => "-ERR no such message"
+        some(name) if is_note(name) => "{top_follows}\r\n{headers_of(name)}."
+        some(name) => "{top_follows}\r\n{text_of(name)}."
+        none => no_such_message
       }
     }
     :rset => {
