@@ -2,37 +2,27 @@
 import file_details
 import tasks
 import server/scenarios {
-  checkpoint, close, count_writes_containing, kill, main_host, power_loss, read_file, remove_file,
+  checkpoint, close, count_writes_containing, main_host, power_loss, read_file, remove_file,
   run_command, send_sigterm, set_disk_fault, start, wait, write_bytes, write_bytes_until,
   write_file,
 }
+import ./scenes/helpers/client {
+  any_line, ask, collect_all, connect, id_of, is_closed_in_silence, long_chapter,
+  long_chapter_lines, mark, read_to_end, send, sign_in, sign_off, stall_in_long_chapter,
+  try_sign_in,
+}
+import ./scenes/helpers/machine {
+  Ending, all_files, fail_disk_call, has_disk_call_failed, interrupt, max_disk_calls, with_mail,
+  with_room_for_two, with_server,
+}
+import ./scenes/helpers/models { Awkward, other_headers, plain_note, plain_preview, plain_reply }
 import ./scenes/helpers/replies {
-  account_changed, busy, cannot_open, cannot_read, capabilities, greeting, locked, mailbox_replaced,
+  account_changed, busy, cannot_open, cannot_read, capabilities, locked, mailbox_replaced,
   no_such_message, not_all_removed, signed_in, top_follows, wrong_password,
 }
-
-// Starts the server with empty mailboxes for ann and bo.
-fn with_server(scene: fn()) {
-  scenarios.run(main, settings: ["serve", "--listen", "127.0.0.1:8090"], () => {
-    for name in ["ann", "bo"] { expect try_password(name, password_of(name)) == 0 }
-
-    scene()
-  })
-}
-
-fn password_of(name: Str) -> Text { "{name}'s quill and ink" }
-
-// Sends text on the named connection, which stays open, and returns what arrives.
-fn send(client: Str, text: Str) -> Text { write_bytes(client, text, 5s).bytes().utf8_lossy() }
-
-// Sends one command, and returns the reply without its last line ending.
-fn ask(client: Str, command: Str) -> Text { send(client, "{command}\r\n").trim_suffix("\r\n") }
-
-fn connect(client: Str) { expect send(client, "") == "{greeting}\r\n" }
-
-fn is_closed_in_silence(client: Str) -> Bool {
-  reply = write_bytes(client, "", 1s)
-  reply.is_closed() and reply.bytes().is_empty()
+import ./scenes/helpers/staff {
+  chmod, deliver, files_left, link, move, password_of, remove_folder, revise_unseen, set_time,
+  try_password,
 }
 
 // ## Connecting
@@ -87,10 +77,6 @@ test "a shutdown doesn't wait for an idle client" with scenarios {
 }
 
 // ## Accounts
-
-fn try_password(name: Str, password: Str) -> Int {
-  run_command("set-password {name}", "{password}\n").exit_code
-}
 
 test "a new account gets a mailbox, and only its password's hash is saved" with scenarios {
   scenarios.run(main, autostart: false, () => {
@@ -187,27 +173,6 @@ test "old mail that can't be looked at still gets a warning, and the password is
 }
 
 // ## Signing in
-
-// Opens a new connection, and returns the reply to PASS. The server has to hang up after a refusal.
-fn try_sign_in(client: Str, name: Str, password: Str) -> Text {
-  connect(client)
-  expect ask(client, "USER {name}") == "+OK now send PASS"
-  reply = write_bytes(client, "PASS {password}\r\n", 5s)
-  line = reply.bytes().utf8_lossy().trim_suffix("\r\n")
-  expect reply.is_closed() == (line != signed_in)
-  line
-}
-
-fn sign_off(client: Str) {
-  reply = write_bytes(client, "QUIT\r\n", 5s)
-  expect reply.bytes() == "+OK goodbye\r\n"
-  expect reply.is_closed()
-}
-
-// Signs in on the connection that has the translator's name.
-fn sign_in(name: Str) {
-  expect try_sign_in(name, name, password_of(name)) == signed_in
-}
 
 test "a translator signs in once, with their name in either case" with scenarios {
   with_server(() => {
@@ -324,12 +289,6 @@ test "no reply tells an outsider about ann's account, mail or session" with scen
   })
 }
 
-fn remove_folder(path: Path) { main_host().run_function(() => io.remove_tree(path)) }
-
-fn chmod(path: Path, mode: Int) {
-  main_host().run_function(() => file_details.chmod(path, mode))
-}
-
 test "a mailbox that's a link is refused and logged, wherever it leads" with scenarios {
   with_server(() => {
     write_file("data/mail/bo/1.eml", "for bo\n")
@@ -415,25 +374,6 @@ test "a session locks its own mailbox, and no other" with scenarios {
   })
 }
 
-type Ending = dropped | dropped_within_quit | idle | shutdown | killed | power_cut
-
-// Ends ann's session in some way other than QUIT.
-fn interrupt(ending: Ending) {
-  match ending {
-    :dropped => close("ann")
-    :dropped_within_quit => {
-      expect send("ann", "QUIT") == ""
-      close("ann")
-    }
-    :idle => wait(601s, jumps: 3)
-    :shutdown => send_sigterm()
-    :killed => kill()
-    :power_cut => power_loss()
-  }
-
-  if ending is :shutdown | :killed | :power_cut { start([]) }
-}
-
 test "the lock is freed however the session ends" with scenarios {
   with_server(() => {
     sign_in("ann")
@@ -457,23 +397,12 @@ test "of those who sign in at once, exactly one gets the mailbox" with scenarios
 // ## A full server
 
 // The real server, but with room for two clients where it would have thousands.
-fn serve_two_clients() -> u8 {
+pub fn serve_two_clients() -> u8 {
   options = cli.read<Options>("maildrop") catch _ { return 2 }
   :serve(serving) = options.action else return 2
   usual = session.listener_options(serving.idle_limit)
   serve("data", serving.listen, listener.Options { ..usual, max_connections: 2 })
   0
-}
-
-fn with_room_for_two(scene: fn()) {
-  scenarios.run(serve_two_clients, settings: ["serve", "--listen", "127.0.0.1:8090"], () => {
-    for name in ["ann", "bo"] {
-      write_file("data/accounts/{name}", accounts.hash_password(password_of(name)))
-      write_file("data/mail/{name}/1.eml", "for {name}\n")
-    }
-
-    scene()
-  })
 }
 
 test "a full server turns a newcomer away, and never drops a translator for them" with scenarios {
@@ -649,19 +578,6 @@ test "a shorter idle limit still applies before sign-in" with scenarios {
 
 // ## Listing
 
-fn deliver(file_name: Str, text: [u8]) { write_file("data/mail/ann/{file_name}", text) }
-
-// Starts the server with messages of 5, 6 and 7 bytes for ann, and one for bo.
-fn with_mail(scene: fn()) {
-  with_server(() => {
-    deliver("1.eml", "one\r\n")
-    deliver("2.eml", ".two\n")
-    deliver("3.eml", "three")
-    write_file("data/mail/bo/1.eml", "for bo\n")
-    scene()
-  })
-}
-
 test "STAT and LIST give the sizes that will arrive" with scenarios {
   with_mail(() => {
     sign_in("ann")
@@ -682,13 +598,6 @@ test "hidden files and folders aren't messages" with scenarios {
     sign_in("ann")
     expect ask("ann", "STAT") == "+OK 0 0"
     expect ask("ann", "LIST") == "+OK 0 messages\r\n."
-  })
-}
-
-// Makes a symbolic link.
-fn link(path: Str, target: Str) {
-  main_host().run_function(() => {
-    file_details.make_symlink_below(io.Folder.open_to_edit("."), path, target)
   })
 }
 
@@ -734,19 +643,6 @@ test "a file that can't be read is logged, and doesn't hold up the rest" with sc
     expect since.was_logged("2.eml")
   })
 }
-
-// Lets this many calls to the disk work, and gives the next one an I/O error.
-fn fail_disk_call(after: Int) {
-  main_host().edit_disk(disk => { disk.failing_calls = [after] })
-}
-
-// Calls off that error, and returns whether it had happened.
-fn has_disk_call_failed() -> Bool {
-  main_host().edit_disk(disk => replace(edit disk.failing_calls, []).is_empty())
-}
-
-// This is more than a sign-in or a sign-off makes, so the tests below reach every one.
-const max_disk_calls = 60
 
 test "whichever call fails on a file at sign-in, the other mail can be collected" with scenarios {
   with_mail(() => {
@@ -820,19 +716,6 @@ test "half a chapter isn't offered just because staff own its file" with scenari
   })
 }
 
-// Does what a mail program does, and returns the replies to RETR.
-fn collect_all() -> List<Text> {
-  sign_in("ann")
-  var replies = List<Text>()
-  while ask("ann", "STAT") != "+OK 0 0" {
-    replies.push(send("ann", "RETR {replies.size + 1}\r\n"))
-    mark(replies.size)
-  }
-
-  sign_off("ann")
-  replies
-}
-
 type Seconds = Int where 0 <= it <= 55
 type Pauses = List<Seconds> where it.size <= 5
 
@@ -898,18 +781,6 @@ test "numbers go by age and then by name, even for odd times and names" with sce
 }
 
 // ## IDs
-
-// The ID of the message that has this number in the client's session.
-fn id_of(number: Int, client: Str = "ann") -> Text {
-  id = ask(client, "UIDL {number}").strip_prefix("+OK {number} ") else panic("UIDL was refused")
-  expect 1 <= id.size <= 70 and id.bytes.all(byte => byte is '!'..='~')
-  id
-}
-
-fn set_time(file_name: Str, seconds: Int, nanos: Int = 0) {
-  time = system.FileTime.from_seconds(seconds, nanos)
-  main_host().run_function(() => file_details.set_times("data/mail/ann/{file_name}", time, time))
-}
 
 test "UIDL lists and refuses the numbers that LIST does" with scenarios {
   with_mail(() => {
@@ -1043,28 +914,6 @@ test "RETR sends the message, with its leading periods doubled" with scenarios {
   })
 }
 
-// The reply to RETR, worked out a line at a time from the RFC's words.
-fn plain_reply(text: [u8]) -> List<u8> {
-  var lines = text.split('\n').list(), body = List<u8>(), size = 0
-  if lines.last() is some(last) and last.is_empty() { _ = lines.pop() }
-  for line in lines {
-    content = line.strip_suffix("\r") else line
-    body.append(concat([if content.starts_with(".") { "." } else { "" }, content, "\r\n"]))
-    size += content.size + 2
-  }
-
-  concat(["+OK {size} octets\r\n", body, ".\r\n"])
-}
-
-table Awkward | byte: u8 {
-  period      | '.'
-  cr          | '\r'
-  lf          | '\n'
-  letter      | 'a'
-  nul         | 0
-  high        | 0xff
-}
-
 test "any file arrives as a plain model says" (bytes: List<Awkward>) with scenarios {
   with_server(() => {
     text = bytes.map(awkward => awkward.byte)
@@ -1080,18 +929,6 @@ test "a long chapter arrives whole, wherever its chunks end" with scenarios {
     deliver("1.eml", text)
     sign_in("ann")
     expect write_bytes("ann", "RETR 1\r\n", 5s).bytes() == plain_reply(text)
-  })
-}
-
-// Gives a file other text of the same size, and leaves its inode and modification time as they
-// were. A real disk does that to a replaced file too, if it reuses the inode.
-fn revise_unseen(file_name: Str, text: Str) {
-  path: Path = "data/mail/ann/{file_name}"
-  main_host().run_function(() => {
-    before = io.stat(path) else panic("the file is there")
-    io.open_to_write(path).write_at(0, text)
-    file_details.set_times(path, before.modified, before.modified)
-    expect io.stat(path) == before
   })
 }
 
@@ -1128,23 +965,6 @@ test "a number never stands for a file that was changed after sign-in" with scen
   })
 }
 
-const long_chapter_lines = 50_000
-
-fn long_chapter() -> Text { "A line of the chapter.\n".repeat(long_chapter_lines) }
-
-// Sends the commands and reads nothing, which leaves the server in the middle of a long chapter.
-fn stall_in_long_chapter(commands: Str, text: Str = long_chapter()) -> net.Conn {
-  deliver("long.eml", text)
-  socket = net.connect("127.0.0.1", 8090)
-  socket.add("USER ann\r\nPASS {password_of("ann")}\r\n{commands}".bytes)
-  wait(1s)
-  socket
-}
-
-fn read_to_end(socket: net.Conn, edit received: List<u8>) {
-  while socket.next() is some(chunk) { received.append(chunk) }
-}
-
 type Rewrite = shorter | same_size | longer | unseen
 
 test "a chapter that's rewritten on its way is never passed off as whole" with scenarios {
@@ -1177,21 +997,6 @@ test "a client that stops reading loses the lock at the idle limit" with scenari
 }
 
 // ## Previewing
-
-// The reply to TOP, worked out from the lines that RETR sends. It's those up to the first empty
-// one, and then as many as were asked for.
-fn plain_preview(text: [u8], body_lines: Int) -> List<u8> {
-  retr_lines = plain_reply(text).split('\n').map(line => concat([line, "\n"]))
-  var reply = concat([top_follows, "\r\n"]), is_in_body = false, lines_sent = 0
-  for line in retr_lines[1..retr_lines.size - 2] {
-    if is_in_body and lines_sent == body_lines { break }
-    reply.extend(line)
-    if is_in_body { lines_sent += 1 }
-    if line == "\r\n" { is_in_body = true }
-  }
-
-  concat([reply, ".\r\n"])
-}
 
 test "any file is previewed as a plain model says" (bytes: List<Awkward>) with scenarios {
   with_server(() => {
@@ -1275,14 +1080,6 @@ test "looking at mail changes no file, and marks nothing" with scenarios {
 }
 
 // ## Deleting
-
-const all_files: List<Text> = ["1.eml", "2.eml", "3.eml"]
-
-fn files_left() -> List<Text> {
-  main_host().run_function(() => io.list_names("data/mail/ann"))
-}
-
-fn mark(number: Int) { expect ask("ann", "DELE {number}") == "+OK marked" }
 
 test "a marked message is hidden, and the others keep their numbers" with scenarios {
   with_mail(() => {
@@ -1525,15 +1322,6 @@ test "whatever fails during a sign-off, a revision survives under some name" wit
 
 // ## Notes
 
-// What follows a note's subject line.
-const other_headers = "MIME-Version: 1.0\r\nContent-Type: text/plain; charset=utf-8\r\n"
-  + "Content-Transfer-Encoding: 8bit\r\n\r\n"
-
-// A note as a message file that staff could have written by hand.
-fn plain_note(subject: [u8], text: [u8]) -> List<u8> {
-  concat(["Subject: ", subject, "\r\n", other_headers, text])
-}
-
 test "a note is sent with headers, which count toward its size" with scenarios {
   with_server(() => {
     deliver("Page 12.txt", "Ann: farm or court?\n")
@@ -1677,29 +1465,6 @@ test "whoever signed in with a stolen password is shut out once it's changed" wi
   })
 }
 
-// A line of every kind, including those that aren't commands.
-fn any_line() -> Text {
-  each(
-    "STAT",
-    "LIST",
-    "LIST 2",
-    "UIDL",
-    "UIDL 2",
-    "RETR 2",
-    "TOP 2 0",
-    "DELE 2",
-    "NOOP",
-    "RSET",
-    "QUIT",
-    "USER ann",
-    "PASS guess",
-    "CAPA",
-    "XTND",
-    "",
-    "x".repeat(600),
-  )
-}
-
 type Revocation = new_password | removed | removed_and_added | damaged | unreadable
 
 fn revoke(revocation: Revocation) {
@@ -1733,8 +1498,6 @@ test "once its password no longer counts, any line ends a session, and no other"
 }
 
 // ## Replacing a mailbox's folder
-
-fn move(from: Path, to: Path) { main_host().run_function(() => io.rename(from, to)) }
 
 fn copy_folder(from: Path, to: Path) {
   io.make_folders(to)
