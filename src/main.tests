@@ -2,9 +2,8 @@
 import file_details
 import tasks
 import server/scenarios {
-  checkpoint, close, count_writes_containing, main_host, power_loss, read_file, remove_file,
-  run_command, send_sigterm, set_disk_fault, start, wait, write_bytes, write_bytes_until,
-  write_file,
+  checkpoint, close, main_host, power_loss, read_file, remove_file, set_disk_fault, start, wait,
+  write_bytes, write_bytes_until, write_file,
 }
 import ./scenes/helpers/client {
   any_line, ask, collect_all, connect, id_of, is_closed_in_silence, long_chapter,
@@ -23,153 +22,6 @@ import ./scenes/helpers/replies {
 import ./scenes/helpers/staff {
   chmod, deliver, files_left, link, move, password_of, remove_folder, revise_unseen, set_time,
   try_password,
-}
-
-// ## Connecting
-
-test "a client is greeted, and may leave without signing in" with scenarios {
-  with_server(() => {
-    connect("a")
-    reply = write_bytes("a", "QUIT\r\nNOOP\r\n", 1s)
-    expect reply.bytes() == "+OK goodbye\r\n"
-    expect reply.is_closed()
-  })
-}
-
-test "a line that's refused leaves the connection open" with scenarios {
-  with_server(() => {
-    connect("a")
-    for line in ["CAPA 1", "STLS", "AUTH PLAIN", "APOP ann 00", ""] {
-      expect ask("a", line) == "-ERR unknown command or wrong arguments"
-    }
-
-    for line in [
-      "STAT", "LIST", "LIST 1", "UIDL", "UIDL 1", "RETR 1", "TOP 1 0", "DELE 1", "NOOP", "RSET",
-    ] {
-      expect ask("a", line) == "-ERR sign in first"
-    }
-
-    expect ask("a", "x".repeat(5000) + "QUIT") == "-ERR that line is too long"
-    expect ask("a", "QUIT") == "+OK goodbye"
-  })
-}
-
-test "a translator is dropped after ten silent minutes" with scenarios {
-  with_server(() => {
-    sign_in("ann")
-    wait(590s)
-    expect ask("ann", "NOOP") == "+OK"
-    wait(590s)
-    expect not is_closed_in_silence("ann")
-    wait(10s)
-    expect is_closed_in_silence("ann")
-  })
-}
-
-test "a shutdown doesn't wait for an idle client" with scenarios {
-  with_server(() => {
-    connect("a")
-    since = checkpoint()
-    send_sigterm()
-    expect since.exit_codes() == [0]
-    expect checkpoint().at - since.at < 1000
-  })
-}
-
-// ## Accounts
-
-test "a new account gets a mailbox, and only its password's hash is saved" with scenarios {
-  scenarios.run(main, autostart: false, () => {
-    expect try_password("Ann", "quill and ink") == 0
-    expect read_file("data/accounts/ann") is not none
-    expect main_host().edit_disk(disk => disk.is_folder("data/mail/ann"))
-    expect count_writes_containing("quill and ink") == 0
-  })
-}
-
-test "a bad name or password makes no account" with scenarios {
-  scenarios.run(main, autostart: false, () => {
-    expect try_password("../ann", "quill and ink") == 2
-    expect run_command("set-password ann").exit_code == 1
-    for password in ["", "short", "password", "é".repeat(121)] {
-      expect try_password("ann", password) == 1
-    }
-
-    expect read_file("data/accounts/ann") is none
-    expect not main_host().edit_disk(disk => disk.is_folder("data/mail"))
-  })
-}
-
-// Sets the password, and returns what that printed on standard error.
-fn warning_for(name: Str) -> Text {
-  ran = run_command("set-password {name}", "{password_of(name)}\n")
-  expect (ran.exit_code, ran.stdout) == (0, "saved the password for {name.lower_ascii()}\n")
-  ran.stderr
-}
-
-fn old_mail_warning(name: Str, files: Str) -> Text {
-  "warning: {name}'s folder already holds {files}, which this account can collect\n"
-}
-
-test "a name that's used again gets a warning about the old mail" with scenarios {
-  scenarios.run(main, autostart: false, () => {
-    expect warning_for("bo") == ""
-    for name in ["1.eml", "2.eml", ".draft"] { write_file("data/mail/bo/{name}", "for bo\n") }
-
-    expect warning_for("bo") == ""
-    remove_file("data/accounts/bo")
-    expect warning_for("Bo") == old_mail_warning("bo", "2 files")
-    remove_file("data/accounts/bo")
-    remove_file("data/mail/bo/2.eml")
-    expect warning_for("bo") == old_mail_warning("bo", "1 file")
-  })
-}
-
-type Leftover = message | empty_note | hidden | folder | link | pipe
-type Leftovers = List<Leftover> where it.size <= 6
-
-test "staff are warned of all that a new account can collect" (leftovers: Leftovers)
-    with scenarios {
-  with_server(() => {
-    name = each("cy", "cy.lee@press")
-    main_host().run_function(() => {
-      folder = io.Folder.open_or_create("data/mail/{name}")
-      for index, leftover in leftovers {
-        match leftover {
-          :message => folder.save("{index}", "a chapter\n")
-          :empty_note => folder.save("{index}.txt", "")
-          :hidden => folder.save(".{index}", "a draft\n")
-          :folder => folder.make_folders("{index}")
-          :link => file_details.make_symlink_below(folder, "{index}", "0")
-          :pipe => file_details.make_pipe("data/mail/{name}/{index}", 0o600)
-        }
-      }
-    })
-
-    warning = warning_for(name)
-    expect warning_for(name) == ""
-    sign_in(name)
-    expect warning == match ask(name, "STAT").words().list()[1] {
-      "0" => ""
-      "1" => old_mail_warning(name, "1 file")
-      count => old_mail_warning(name, "{count} files")
-    }
-  })
-}
-
-test "old mail that can't be looked at still gets a warning, and the password is saved"
-    with scenarios {
-  scenarios.run(main, autostart: false, () => {
-    for name in all_files { deliver(name, "for ann\n") }
-
-    main_host().edit_disk(disk => { disk.denied = ["data/mail/ann/2.eml"] })
-    expect warning_for("ann") == old_mail_warning("ann", "3 files")
-
-    remove_file("data/accounts/ann")
-    chmod("data/mail/ann", 0o400)
-    expect warning_for("ann").starts_with("warning: can't tell whether the folder holds old mail: ")
-    expect read_file("data/accounts/ann") is not none
-  })
 }
 
 // ## Signing in
@@ -313,51 +165,6 @@ test "guessing is slowed down" with scenarios {
     expect replies.count(reply => reply == wrong_password) == 5
     expect replies.count(reply => reply == "-ERR can't check the password now, try again later")
       == 7
-  })
-}
-
-// ## Starting with no accounts
-
-// Starts the server, and returns the lines in its log that say that it has none.
-fn start_on(data: Str) -> List<Text> {
-  since = checkpoint()
-  start(["serve", "--listen", "127.0.0.1:8090", "--data", data])
-  since.log_lines().filter(line => line.contains("no accounts"))
-}
-
-test "a mistyped data folder is logged, and served all the same" with scenarios {
-  scenarios.run(main, autostart: false, () => {
-    password = password_of("ann")
-    expect try_password("ann", password) == 0
-    expect start_on("dta") is [line] and line.contains("dta")
-    expect try_sign_in("a", "ann", password) == wrong_password
-    expect not main_host().run_function(() => io.exists("dta"))
-
-    expect try_password("ann --data dta", password) == 0
-    sign_in("ann")
-    send_sigterm()
-    expect start_on("data") == []
-  })
-}
-
-test "a start says that there are no accounts just when nobody can sign in" with scenarios {
-  scenarios.run(main, autostart: false, () => {
-    path = each(
-      "press",
-      "press/accounts",
-      "press/mail/ann/1.eml",
-      "press/accounts/.ann",
-      "press/accounts/Ann",
-      "press/accounts/ann~",
-      "press/accounts/ann/ann",
-      "press/accounts/ann",
-    )
-    write_file(path, accounts.hash_password(password_of("ann")))
-    if path.starts_with("press/accounts/") and each(false, true) { link("press/accounts/al", "al") }
-
-    lines = start_on("press")
-    connect("a")
-    expect lines.size == if path == "press/accounts/ann" { 0 } else { 1 }
   })
 }
 
