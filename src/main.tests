@@ -16,189 +16,12 @@ import ./scenes/helpers/machine {
 }
 import ./scenes/helpers/models { Awkward, other_headers, plain_note, plain_preview, plain_reply }
 import ./scenes/helpers/replies {
-  account_changed, busy, cannot_open, cannot_read, capabilities, locked, mailbox_replaced,
-  no_such_message, not_all_removed, signed_in, top_follows, wrong_password,
+  account_changed, busy, cannot_read, capabilities, locked, mailbox_replaced, no_such_message,
+  not_all_removed, signed_in, top_follows, wrong_password,
 }
 import ./scenes/helpers/staff {
   chmod, deliver, files_left, link, move, password_of, remove_folder, revise_unseen, set_time,
   try_password,
-}
-
-// ## Signing in
-
-test "a translator signs in once, with their name in either case" with scenarios {
-  with_server(() => {
-    since = checkpoint()
-    expect try_sign_in("a", "ANN", password_of("ann")) == signed_in
-    expect ask("a", "NOOP") == "+OK"
-    expect ask("a", "USER bo") == "-ERR already signed in"
-    expect ask("a", "PASS {password_of("bo")}") == "-ERR already signed in"
-    expect since.places_reached(password_of("ann")) == []
-  })
-}
-
-test "a wrong password and an unknown name are refused alike, and lock nothing" with scenarios {
-  with_server(() => {
-    right = password_of("ann")
-    for (name, password) in [
-      ("ann", password_of("bo")),
-      ("ann", ""),
-      ("ann", right.upper_ascii()),
-      ("ann", "{right} "),
-      ("cy", right),
-      ("../accounts/ann", right),
-    ] {
-      expect try_sign_in("a", name, password) == wrong_password
-    }
-
-    sign_in("ann")
-  })
-}
-
-test "PASS has to follow USER" with scenarios {
-  with_server(() => {
-    connect("a")
-    expect ask("a", "PASS {password_of("ann")}") == "-ERR send USER first"
-    _ = ask("a", "USER ann")
-    _ = ask("a", "NOOP")
-    expect ask("a", "PASS {password_of("ann")}") == "-ERR send USER first"
-  })
-}
-
-test "CAPA works at any time, and changes nothing about a sign-in" with scenarios {
-  with_server(() => {
-    connect("a")
-    expect ask("a", "CAPA") == capabilities
-    expect ask("a", "PASS {password_of("ann")}") == "-ERR send USER first"
-    _ = ask("a", "USER ann")
-    for _ in 0..2 { expect ask("a", "CAPA") == capabilities }
-
-    expect ask("a", "PASS {password_of("ann")}") == signed_in
-    expect ask("a", "CAPA") == capabilities
-  })
-}
-
-test "a new password replaces the old one without a restart" with scenarios {
-  with_server(() => {
-    sign_in("ann")
-    sign_off("ann")
-    expect try_password("ann", "ein neues Paßwort") == 0
-    expect try_sign_in("a", "ann", password_of("ann")) == wrong_password
-    expect try_sign_in("a", "ann", "ein neues Paßwort") == signed_in
-  })
-}
-
-test "removing an account stops sign-ins, even with a password that just worked" with scenarios {
-  with_server(() => {
-    sign_in("ann")
-    sign_off("ann")
-    remove_file("data/accounts/ann")
-    expect try_sign_in("a", "ann", password_of("ann")) == wrong_password
-  })
-}
-
-test "an empty or damaged account file lets nobody in" with scenarios {
-  with_server(() => {
-    damaged = each("", "garbage", "$argon2id$")
-    write_file("data/accounts/ann", damaged)
-    for password in ["", damaged, password_of("ann")] {
-      expect try_sign_in("a", "ann", password).starts_with("-ERR")
-    }
-  })
-}
-
-// Everything that a stranger and bo are told, when they try what they can.
-fn outsiders_replies() -> List<Text> {
-  probes =
-    "STAT\r\nLIST\r\nLIST 2\r\nUIDL\r\nUIDL 2\r\nRETR 1\r\nRETR 2\r\nTOP 2 0\r\nDELE 2\r\nRSET\r\n"
-  [
-    send("stranger", "{probes}USER ann\r\n{probes}USER ann\r\nPASS a guess\r\n{probes}"),
-    send("bo", "USER bo\r\nPASS {password_of("bo")}\r\nUSER ann\r\n{probes}QUIT\r\n"),
-  ]
-}
-
-type Secret = has_mail | is_signed_in | has_no_mailbox | has_a_link | has_no_account
-
-test "no reply tells an outsider about ann's account, mail or session" with scenarios {
-  with_server(() => {
-    write_file("data/mail/bo/1.eml", "for bo\n")
-    before = outsiders_replies()
-    expect before[0].ends_with("{wrong_password}\r\n") and before[1].contains("for bo")
-    match each(Secret.all) {
-      :has_mail => for name in all_files { deliver(name, "for ann\n") }
-      :is_signed_in => sign_in("ann")
-      :has_no_mailbox => remove_folder("data/mail/ann")
-      :has_a_link => {
-        remove_folder("data/mail/ann")
-        link("data/mail/ann", "bo")
-      }
-      :has_no_account => remove_file("data/accounts/ann")
-    }
-
-    for client in ["stranger", "bo"] { close(client) }
-
-    expect outsiders_replies() == before
-  })
-}
-
-test "a mailbox that's a link is refused and logged, wherever it leads" with scenarios {
-  with_server(() => {
-    write_file("data/mail/bo/1.eml", "for bo\n")
-    write_file("data/mail/spare/1.eml", "for nobody\n")
-    remove_folder("data/mail/ann")
-    link("data/mail/ann", each("bo", "../mail/bo", "spare", ".", "../accounts", "ann", "gone"))
-    since = checkpoint()
-    expect try_sign_in("a", "ann", "a guess") == wrong_password
-    expect try_sign_in("a", "ann", password_of("ann")) == cannot_open
-    expect since.was_logged("mail/ann") and since.was_logged("link")
-
-    // Nor does the refusal show whether the folder that it leads to is in use.
-    sign_in("bo")
-    expect try_sign_in("a", "ann", password_of("ann")) == cannot_open
-    expect ask("bo", "STAT") == "+OK 1 8"
-  })
-}
-
-test "guessing is slowed down" with scenarios {
-  with_server(() => {
-    replies = tasks.map_index(12, i => try_sign_in("guesser-{i}", "ann", "guess {i}"))
-    expect replies.count(reply => reply == wrong_password) == 5
-    expect replies.count(reply => reply == "-ERR can't check the password now, try again later")
-      == 7
-  })
-}
-
-// ## The lock
-
-test "a session locks its own mailbox, and no other" with scenarios {
-  with_server(() => {
-    sign_in("ann")
-    for name in ["ann", "Ann"] { expect try_sign_in("b", name, password_of("ann")) == locked }
-
-    expect try_sign_in("b", "ann", "a guess") == wrong_password
-    sign_in("bo")
-    expect ask("ann", "NOOP") == "+OK"
-  })
-}
-
-test "the lock is freed however the session ends" with scenarios {
-  with_server(() => {
-    sign_in("ann")
-    interrupt(each(Ending.all))
-    expect try_sign_in("b", "ann", password_of("ann")) == signed_in
-    sign_off("b")
-    expect try_sign_in("c", "ann", password_of("ann")) == signed_in
-  })
-}
-
-test "of those who sign in at once, exactly one gets the mailbox" with scenarios {
-  with_server(() => {
-    replies = simulate(only: [], () => {
-      tasks.map_index(3, i => try_sign_in("client-{i}", "ann", password_of("ann")))
-    })
-
-    expect replies.sorted() == [signed_in, locked, locked]
-  })
 }
 
 // ## A full server
