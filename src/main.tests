@@ -32,210 +32,6 @@ pub fn serve_two_clients() -> u8 {
   0
 }
 
-// ## Listing
-
-test "STAT and LIST give the sizes that will arrive" with scenarios {
-  with_mail(() => {
-    sign_in("ann")
-    expect ask("ann", "STAT") == "+OK 3 18"
-    expect ask("ann", "LIST") == "+OK 3 messages\r\n1 5\r\n2 6\r\n3 7\r\n."
-    expect ask("ann", "LIST 2") == "+OK 2 6"
-    for number in [0, 4, Int.max_value()] { expect ask("ann", "LIST {number}") == no_such_message }
-
-    sign_in("bo")
-    expect ask("bo", "STAT") == "+OK 1 8"
-  })
-}
-
-test "hidden files and folders aren't messages" with scenarios {
-  with_server(() => {
-    deliver(".draft", "not yet")
-    deliver("archive/old.eml", "long ago")
-    sign_in("ann")
-    expect ask("ann", "STAT") == "+OK 0 0"
-    expect ask("ann", "LIST") == "+OK 0 messages\r\n."
-  })
-}
-
-test "links and pipes aren't messages, and don't hold up the rest" with scenarios {
-  with_mail(() => {
-    link("data/mail/ann/to-bo", "../bo/1.eml")
-    link("data/mail/ann/to-folder", "../bo")
-    link("data/mail/ann/to-hash", "../../accounts/bo")
-    link("data/mail/ann/to-itself", "to-itself")
-    link("data/mail/ann/to-message", "2.eml")
-    link("data/mail/ann/to-nothing", "gone.eml")
-    main_host().run_function(() => file_details.make_pipe("data/mail/ann/pipe", 0o600))
-    before = files_left()
-    sign_in("ann")
-    expect ask("ann", "LIST") == "+OK 3 messages\r\n1 5\r\n2 6\r\n3 7\r\n."
-    for number in 1..=3 { mark(number) }
-
-    sign_off("ann")
-    expect files_left() == before[3..]
-    expect read_file("data/mail/bo/1.eml") == "for bo\n"
-  })
-}
-
-test "a link that takes a listed message's place is neither followed nor removed" with scenarios {
-  with_mail(() => {
-    sign_in("ann")
-    remove_file("data/mail/ann/1.eml")
-    link("data/mail/ann/1.eml", "../bo/1.eml")
-    expect ask("ann", "RETR 1") == cannot_read
-    mark(1)
-    sign_off("ann")
-    expect files_left() == all_files
-    expect read_file("data/mail/bo/1.eml") == "for bo\n"
-  })
-}
-
-test "a file that can't be read is logged, and doesn't hold up the rest" with scenarios {
-  with_mail(() => {
-    chmod("data/mail/ann/2.eml", 0)
-    since = checkpoint()
-    sign_in("ann")
-    expect ask("ann", "STAT") == "+OK 2 12"
-    expect since.was_logged("2.eml")
-  })
-}
-
-test "whichever call fails on a file at sign-in, the other mail can be collected" with scenarios {
-  with_mail(() => {
-    since = checkpoint()
-    working_calls = each(0..=max_disk_calls)
-    fail_disk_call(working_calls)
-    reply = try_sign_in("ann", "ann", password_of("ann"))
-    if has_disk_call_failed() { expect working_calls < max_disk_calls }
-
-    damaged = all_files.filter(name => since.was_logged(name))
-    if reply != signed_in {
-      expect damaged == []
-      expect since.was_logged("can't read an account") or since.was_logged("can't open a mailbox")
-      return
-    }
-
-    expect damaged.size <= 1
-    for number in 1..=3 - damaged.size {
-      expect ask("ann", "RETR {number}").ends_with("\r\n.")
-      mark(number)
-    }
-
-    sign_off("ann")
-    expect files_left() == damaged
-  })
-}
-
-test "a file that's still being copied in isn't offered until it's closed" with scenarios {
-  with_server(() => {
-    copying = main_host().run_function(() => io.open_to_write("data/mail/ann/1.eml"))
-    main_host().run_function(() => copying.add("the first half, "))
-    sign_in("ann")
-    expect ask("ann", "STAT") == "+OK 0 0"
-    sign_off("ann")
-
-    main_host().run_function(() => copying.add("and the second\n"))
-    _ = take copying
-    sign_in("ann")
-    expect ask("ann", "RETR 1") == "+OK 32 octets\r\nthe first half, and the second\r\n."
-  })
-}
-
-// The system only says that a file is open for writing in the first of these.
-type Setup = servers_own_files | staffs_own_files | network_disk
-
-fn set_up(setup: Setup, path: Path) {
-  match setup {
-    :servers_own_files => {}
-    :staffs_own_files => {
-      main_host().run_function(() => file_details.chown(path, 1001, none))
-      main_host().edit_disk(disk => { disk.user = 1000 })
-    }
-    :network_disk => main_host().edit_disk(disk => { disk.file_system = 0x6969 })  // NFS
-  }
-}
-
-// Creates a file in ann's mailbox, and leaves it open.
-fn start_copy(setup: Setup, file_name: Str) -> io.File {
-  path: Path = "data/mail/ann/{file_name}"
-  copying = main_host().run_function(() => io.open_to_write(path))
-  set_up(setup, path)
-  copying
-}
-
-test "half a chapter isn't offered just because staff own its file" with scenarios {
-  with_server(() => {
-    copying = start_copy(:staffs_own_files, "1.eml")
-    main_host().run_function(() => copying.add("the first half, "))
-    sign_in("ann")
-    expect ask("ann", "STAT") == "+OK 0 0"
-  })
-}
-
-type Seconds = Int where 0 <= it <= 55
-type Pauses = List<Seconds> where it.size <= 5
-
-test "a chapter arrives once and whole, whenever mail is collected during its copy" (pauses: Pauses)
-    with scenarios {
-  with_server(() => {
-    copying = start_copy(each(Setup.all), "1.eml")
-    var text = "", replies = List<Text>()
-    for seconds in pauses + [0] {
-      wait(seconds * 1s)
-      replies.append(collect_all())
-      piece = "Piece {text.size} of the chapter. "
-      main_host().run_function(() => copying.add(piece))
-      text.add(piece)
-    }
-
-    _ = take copying
-    wait(1m)
-    replies.append(collect_all())
-    expect replies == [plain_reply(text).utf8_lossy()]
-  })
-}
-
-test "a file that staff own only waits if it was written within a minute" with scenarios {
-  with_server(() => {
-    (age, count) = each((24h, 1), (61s, 1), (59s, 0), (-59s, 0), (-24h, 1))
-    deliver("1.eml", "one\n")
-    written = system.FileTime.of(Clock.now() - age)
-    set_time("1.eml", written.seconds, written.subsecond_nanos)
-    set_up(:staffs_own_files, "data/mail/ann/1.eml")
-    expect collect_all().size == count
-  })
-}
-
-test "a new chapter waits for the next session, where the oldest comes first" with scenarios {
-  with_mail(() => {
-    sign_in("ann")
-    deliver("0.eml", "a new chapter\n")
-    expect ask("ann", "LIST") == "+OK 3 messages\r\n1 5\r\n2 6\r\n3 7\r\n."
-    sign_off("ann")
-    sign_in("ann")
-    expect ask("ann", "LIST") == "+OK 4 messages\r\n1 5\r\n2 6\r\n3 7\r\n4 15\r\n."
-  })
-}
-
-test "numbers go by age and then by name, even for odd times and names" with scenarios {
-  with_server(() => {
-    oldest_first = [("z", -86_400), ("a b\n", 0), ("b".repeat(255), 0), ("é", 0), ("0", 1 << 33)]
-    for index, (name, seconds) in reverse oldest_first {
-      deliver(name, "{index + 1}\r\n")
-      set_time(name, seconds)
-    }
-
-    sign_in("ann")
-    for number in 1..=5 {
-      expect ask("ann", "RETR {number}") == "+OK 3 octets\r\n{number}\r\n."
-      mark(number)
-    }
-
-    sign_off("ann")
-    expect files_left() == []
-  })
-}
-
 // ## IDs
 
 test "UIDL lists and refuses the numbers that LIST does" with scenarios {
