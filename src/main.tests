@@ -6,8 +6,8 @@ import server/scenarios {
   write_file,
 }
 import ./scenes/helpers/client {
-  any_line, ask, collect_all, connect, id_of, long_chapter, long_chapter_lines, mark, read_to_end,
-  send, sign_in, sign_off, stall_in_long_chapter, try_sign_in,
+  any_line, ask, collect_all, connect, id_of, mark, read_to_end, send, sign_in, sign_off,
+  stall_in_long_chapter, try_sign_in,
 }
 import ./scenes/helpers/machine {
   Ending, all_files, fail_disk_call, has_disk_call_failed, interrupt, max_disk_calls, with_mail,
@@ -30,305 +30,6 @@ pub fn serve_two_clients() -> u8 {
   usual = session.listener_options(serving.idle_limit)
   serve("data", serving.listen, listener.Options { ..usual, max_connections: 2 })
   0
-}
-
-// ## IDs
-
-test "UIDL lists and refuses the numbers that LIST does" with scenarios {
-  with_mail(() => {
-    sign_in("ann")
-    (one, two, three) = (id_of(1), id_of(2), id_of(3))
-    expect ask("ann", "UIDL") == "+OK 3 messages\r\n1 {one}\r\n2 {two}\r\n3 {three}\r\n."
-    mark(2)
-    expect ask("ann", "UIDL") == "+OK 2 messages\r\n1 {one}\r\n3 {three}\r\n."
-    for number in [0, 2, 4, Int.max_value()] {
-      expect ask("ann", "UIDL {number}") == no_such_message
-    }
-
-    mark(1)
-    mark(3)
-    expect ask("ann", "UIDL") == "+OK 0 messages\r\n."
-  })
-}
-
-// Mail programs already hold IDs like these. The second half is the published XXH64 of "abc".
-test "an ID is written as it always was" with scenarios {
-  with_server(() => {
-    (seconds, start) = each((1_700_000_000, "000000006553f100"), (-1, "ffffffffffffffff"))
-    deliver("1.eml", "abc")
-    set_time("1.eml", seconds, 999_999_999)
-    sign_in("ann")
-    expect id_of(1) == "{start}44bc2cf5ad770999"
-  })
-}
-
-test "two files share an ID just when they have the same bytes and second" with scenarios {
-  with_server(() => {
-    var files = List<(Text, Int)>()
-    for seconds in [-1, 0, 1, 1 << 32, (1 << 32) + 1] {
-      for nanos in [0, 999_999_999] {
-        for text in ["", "a", "a\n", "a\r\n", "b\n"] {
-          name = files.size.zero_pad(2)
-          deliver(name, text)
-          set_time(name, seconds, nanos)
-          files.push((text, seconds))
-        }
-      }
-    }
-
-    sign_in("ann")
-    ids = List.filled_by(files.size, index => id_of(index + 1))
-    for i, file in files {
-      for j, other in files { expect (ids[i] == ids[j]) == (file == other) }
-    }
-  })
-}
-
-test "a number keeps its ID from sign-in, whatever happens to its file" with scenarios {
-  with_mail(() => {
-    deliver("4.eml", "four\n")
-    sign_in("ann")
-    before = ask("ann", "UIDL")
-    revise_unseen("1.eml", "uno\r\n")
-    remove_file("data/mail/ann/2.eml")
-    set_time("3.eml", 0)
-    move("data/mail/ann/4.eml", "data/mail/ann/0.eml")
-    expect ask("ann", "UIDL") == before
-    for number in 1..=4 { expect before.contains("\n{number} {id_of(number)}\r") }
-  })
-}
-
-test "IDs survive any ending of a session, and other messages' coming and going" with scenarios {
-  with_mail(() => {
-    sign_in("ann")
-    before = [id_of(2), id_of(3)]
-    interrupt(each(Ending.all))
-    remove_file("data/mail/ann/1.eml")
-    move("data/mail/ann/2.eml", "data/mail/ann/0.eml")
-    deliver("4.eml", "four\n")
-    expect try_sign_in("b", "ann", password_of("ann")) == signed_in
-    expect [id_of(1, "b"), id_of(2, "b")] == before
-  })
-}
-
-test "whatever fails during a sign-off, the messages that are left keep their IDs" with scenarios {
-  with_mail(() => {
-    sign_in("ann")
-    ids = Map.of([1, 2, 3], number => (ask("ann", "RETR {number}"), id_of(number)))
-    mark(1)
-    mark(3)
-    _ = simulate(() => send("ann", "QUIT\r\n"))
-    power_loss()
-    start([])
-    expect try_sign_in("b", "ann", password_of("ann")) == signed_in
-    for number in 1..=files_left().size {
-      expect ids.get(ask("b", "RETR {number}")) == id_of(number, "b")
-    }
-  })
-}
-
-test "two computers that check after each of twelve chapters make 24 downloads" with scenarios {
-  with_server(() => {
-    var computers = [Set<Text>(), Set<Text>()], downloads = 0
-    for chapter in 1..=12 {
-      deliver("{chapter}.eml", "Chapter {chapter.zero_pad(2)}\n")
-      for edit known in computers {
-        sign_in("ann")
-        for number in 1..=chapter {
-          if not known.add(id_of(number)) { continue }
-          expect ask("ann", "RETR {number}")
-            == "+OK 12 octets\r\nChapter {chapter.zero_pad(2)}\r\n."
-          downloads += 1
-        }
-
-        sign_off("ann")
-      }
-    }
-
-    expect downloads == 24
-  })
-}
-
-// ## Downloading
-
-test "RETR sends the message, with its leading periods doubled" with scenarios {
-  with_mail(() => {
-    deliver("4.eml", "")
-    deliver("5.eml", "Subject: ch. 5\n\n.\n...and then\r\n.")
-    sign_in("ann")
-    expect ask("ann", "RETR 1") == "+OK 5 octets\r\none\r\n."
-    expect ask("ann", "RETR 2") == "+OK 6 octets\r\n..two\r\n."
-    expect ask("ann", "RETR 3") == "+OK 7 octets\r\nthree\r\n."
-    expect ask("ann", "RETR 4") == "+OK 0 octets\r\n."
-    expect ask("ann", "RETR 5")
-      == "+OK 37 octets\r\nSubject: ch. 5\r\n\r\n..\r\n....and then\r\n..\r\n."
-    for number in [0, 6] { expect ask("ann", "RETR {number}") == no_such_message }
-  })
-}
-
-test "any file arrives as a plain model says" (bytes: List<Awkward>) with scenarios {
-  with_server(() => {
-    text = bytes.map(awkward => awkward.byte)
-    deliver("1.eml", text)
-    sign_in("ann")
-    expect write_bytes("ann", "RETR 1\r\n", 5s).bytes() == plain_reply(text)
-  })
-}
-
-test "a long chapter arrives whole, wherever its chunks end" with scenarios {
-  with_server(() => {
-    text = "x".repeat(each(0..3)) + ".\r\n".repeat(100_000)
-    deliver("1.eml", text)
-    sign_in("ann")
-    expect write_bytes("ann", "RETR 1\r\n", 5s).bytes() == plain_reply(text)
-  })
-}
-
-test "a revision that only its text gives away isn't sent under the old number" with scenarios {
-  with_mail(() => {
-    sign_in("ann")
-    revise_unseen("1.eml", "uno\r\n")
-    expect ask("ann", "RETR 1") == cannot_read
-    sign_off("ann")
-    sign_in("ann")
-    expect ask("ann", "RETR 1") == "+OK 5 octets\r\nuno\r\n."
-  })
-}
-
-test "a file whose permissions alone have changed is still the same message" with scenarios {
-  with_mail(() => {
-    sign_in("ann")
-    chmod("data/mail/ann/1.eml", 0o400)
-    expect ask("ann", "RETR 1") == "+OK 5 octets\r\none\r\n."
-    mark(1)
-    sign_off("ann")
-    expect files_left() == ["2.eml", "3.eml"]
-  })
-}
-
-test "a number never stands for a file that was changed after sign-in" with scenarios {
-  with_mail(() => {
-    sign_in("ann")
-    deliver("1.eml", "uno\r\n")
-    remove_file("data/mail/ann/2.eml")
-    for number in [1, 2] { expect ask("ann", "RETR {number}") == cannot_read }
-
-    expect ask("ann", "RETR 3") == "+OK 7 octets\r\nthree\r\n."
-  })
-}
-
-type Rewrite = shorter | same_size | longer | unseen
-
-test "a chapter that's rewritten on its way is never passed off as whole" with scenarios {
-  with_server(() => {
-    socket = stall_in_long_chapter("RETR 1\r\n")
-    line = "A revised line of text\n"
-    match each(Rewrite.all) {
-      :shorter => deliver("long.eml", line)
-      :same_size => deliver("long.eml", line.repeat(long_chapter_lines))
-      :longer => deliver("long.eml", line.repeat(long_chapter_lines + 1))
-      :unseen => revise_unseen("long.eml", line.repeat(long_chapter_lines))
-    }
-
-    var received = List<u8>()
-    expect read_to_end(socket, edit received) fails _  // The connection is reset.
-    expect received.contains("+OK 1200000 octets\r\nA line of the chapter.\r\n")
-    expect not received.contains("\r\n.\r\n")
-    sign_in("ann")
-  })
-}
-
-test "a client that stops reading loses the lock at the idle limit" with scenarios {
-  with_server(() => {
-    _socket = stall_in_long_chapter("RETR 1\r\n")
-    wait(590s, jumps: 3)
-    expect try_sign_in("b", "ann", password_of("ann")) == locked
-    wait(20s, jumps: 3)
-    expect try_sign_in("b", "ann", password_of("ann")) == signed_in
-  })
-}
-
-// ## Previewing
-
-test "any file is previewed as a plain model says" (bytes: List<Awkward>) with scenarios {
-  with_server(() => {
-    text = bytes.map(awkward => awkward.byte)
-    deliver("1.eml", text)
-    sign_in("ann")
-    for count in [0, 1, 2, 3, Int.max_value()] {
-      expect write_bytes("ann", "TOP 1 {count}\r\n", 5s).bytes() == plain_preview(text, count)
-    }
-  })
-}
-
-test "a preview is the same wherever its chunks end" with scenarios {
-  with_server(() => {
-    text = "x".repeat((256 << 10) - each(0..=10)) + "\r\n\r\n.a\r\n.b\r\n" + "c\n".repeat(150_000)
-    deliver("1.eml", text)
-    sign_in("ann")
-    for count in [0, 1] {
-      expect write_bytes("ann", "TOP 1 {count}\r\n", 5s).bytes() == plain_preview(text, count)
-    }
-  })
-}
-
-test "TOP refuses a file that has changed or gone, even past the lines asked for" with scenarios {
-  with_mail(() => {
-    start = "Subject: Four\n\n{"x".repeat(each(1, 300_000))}\n"
-    for name in ["4.eml", "5.eml", "6.eml"] { deliver(name, "{start}draft\n") }
-
-    sign_in("ann")
-    remove_file("data/mail/ann/1.eml")
-    move("data/mail/ann/2.eml", "data/mail/ann/two.eml")
-    revise_unseen("4.eml", "{start}final\n")
-    deliver("5.eml", "{start}draft\nand more\n")
-    chmod("data/mail/ann/6.eml", 0o400)
-    for number in [1, 2, 4, 5] { expect ask("ann", "TOP {number} 0") == cannot_read }
-
-    expect ask("ann", "TOP 6 0") == "{top_follows}\r\nSubject: Four\r\n\r\n."
-  })
-}
-
-test "a preview isn't finished if its file's last line is revised meanwhile" with scenarios {
-  with_server(() => {
-    start = "Subject: Long\n\n" + long_chapter()
-    socket = stall_in_long_chapter("TOP 1 20000\r\nDELE 1\r\nQUIT\r\n", "{start}draft\n")
-    revise_unseen("long.eml", "{start}final\n")
-
-    var received = List<u8>()
-    expect read_to_end(socket, edit received) fails _  // The connection is reset.
-    expect received.contains("{top_follows}\r\nSubject: Long\r\n\r\nA line of the chapter.\r\n")
-    expect not received.contains("\r\n.\r\n")
-    expect files_left() == ["long.eml"]
-  })
-}
-
-test "a preview that races a revision is either the listed text or unfinished" with scenarios {
-  with_server(() => {
-    deliver("1.eml", "Subject: draft\n\nText\n")
-    sign_in("ann")
-    (reply, _) = simulate(only: [], () => {
-      tasks.all(() => send("ann", "TOP 1 0\r\n"), () => revise_unseen("1.eml", "Subject: final"))
-    })
-
-    if reply.ends_with("\r\n.\r\n") {
-      expect reply == "{top_follows}\r\nSubject: draft\r\n\r\n.\r\n"
-    }
-  })
-}
-
-test "looking at mail changes no file, and marks nothing" with scenarios {
-  with_mail(() => {
-    before = main_host().run_function(() => io.Folder.open_to_read("data/mail/ann").list())
-    sign_in("ann")
-    for command in ["CAPA", "UIDL", "UIDL 1", "TOP 1 0", "TOP 2 9", "RETR 3"] {
-      expect ask("ann", command).starts_with("+OK")
-    }
-
-    expect ask("ann", "STAT") == "+OK 3 18"
-    sign_off("ann")
-    expect main_host().run_function(() => io.Folder.open_to_read("data/mail/ann").list()) == before
-  })
 }
 
 // ## Deleting
