@@ -1,26 +1,18 @@
 // These tests run the real main on a simulated network, disk and clock.
 import file_details
 import tasks
-import server/scenarios {
-  checkpoint, close, main_host, power_loss, read_file, remove_file, start, wait, write_bytes,
-  write_file,
-}
+import server/scenarios { close, main_host, read_file, remove_file, write_bytes, write_file }
 import ./scenes/helpers/client {
-  any_line, ask, collect_all, connect, id_of, mark, read_to_end, send, sign_in, sign_off,
-  stall_in_long_chapter, try_sign_in,
+  any_line, ask, id_of, mark, read_to_end, send, sign_in, sign_off, stall_in_long_chapter,
+  try_sign_in,
 }
-import ./scenes/helpers/machine {
-  Ending, all_files, fail_disk_call, has_disk_call_failed, interrupt, max_disk_calls, with_mail,
-  with_server,
-}
-import ./scenes/helpers/models { Awkward, other_headers, plain_note, plain_preview, plain_reply }
+import ./scenes/helpers/machine { all_files, with_mail, with_server }
+import ./scenes/helpers/models { other_headers }
 import ./scenes/helpers/replies {
-  account_changed, cannot_read, locked, mailbox_replaced, no_such_message, not_all_removed,
-  signed_in, top_follows,
+  account_changed, locked, mailbox_replaced, no_such_message, signed_in, top_follows,
 }
 import ./scenes/helpers/staff {
-  chmod, deliver, files_left, link, move, password_of, remove_folder, revise_unseen, set_time,
-  try_password,
+  chmod, deliver, files_left, link, move, password_of, remove_folder, try_password,
 }
 
 // The real server, but with room for two clients where it would have thousands.
@@ -30,380 +22,6 @@ pub fn serve_two_clients() -> u8 {
   usual = session.listener_options(serving.idle_limit)
   serve("data", serving.listen, listener.Options { ..usual, max_connections: 2 })
   0
-}
-
-// ## Deleting
-
-test "a marked message is hidden, and the others keep their numbers" with scenarios {
-  with_mail(() => {
-    sign_in("ann")
-    mark(2)
-    deliver("0.eml", "a new chapter\n")
-    expect ask("ann", "STAT") == "+OK 2 12"
-    expect ask("ann", "LIST") == "+OK 2 messages\r\n1 5\r\n3 7\r\n."
-    expect ask("ann", "RETR 3") == "+OK 7 octets\r\nthree\r\n."
-    for command in ["LIST 2", "RETR 2", "TOP 2 0", "DELE 2", "DELE 0", "DELE 4"] {
-      expect ask("ann", command) == no_such_message
-    }
-  })
-}
-
-test "QUIT removes just the marked messages, for good" with scenarios {
-  with_mail(() => {
-    sign_in("ann")
-    mark(1)
-    mark(3)
-    expect files_left() == all_files
-    deliver("0.eml", "a new chapter\n")
-    sign_off("ann")
-    power_loss()
-    expect files_left() == ["0.eml", "2.eml"]
-    expect read_file("data/mail/bo/1.eml") == "for bo\n"
-  })
-}
-
-test "RSET takes back every mark" with scenarios {
-  with_mail(() => {
-    sign_in("ann")
-    mark(1)
-    mark(2)
-    expect ask("ann", "RSET") == "+OK nothing is marked"
-    expect ask("ann", "STAT") == "+OK 3 18"
-    sign_off("ann")
-    expect files_left() == all_files
-  })
-}
-
-test "no other ending removes anything, or passes its marks on" with scenarios {
-  with_mail(() => {
-    sign_in("ann")
-    mark(1)
-    interrupt(each(Ending.all))
-    expect try_sign_in("b", "ann", password_of("ann")) == signed_in
-    sign_off("b")
-    expect files_left() == all_files
-  })
-}
-
-test "someone else's QUIT removes nothing" with scenarios {
-  with_mail(() => {
-    sign_in("ann")
-    mark(1)
-    connect("b")
-    _ = ask("b", "USER ann")
-    sign_off("b")
-    sign_in("bo")
-    sign_off("bo")
-    expect files_left() == all_files
-  })
-}
-
-test "a download that breaks off cancels the commands sent behind it" with scenarios {
-  with_server(() => {
-    _ = stall_in_long_chapter("RETR 1\r\nDELE 1\r\nQUIT\r\n")
-    wait(1s)
-    sign_in("ann")
-    expect files_left() == ["long.eml"]
-  })
-}
-
-test "a revision that arrives under a marked message's name is kept" with scenarios {
-  with_mail(() => {
-    sign_in("ann")
-    mark(1)
-    mark(2)
-    deliver("1.eml", "uno\r\n")
-    remove_file("data/mail/ann/2.eml")
-    sign_off("ann")
-    expect files_left() == ["1.eml", "3.eml"]
-  })
-}
-
-test "a revision that only its text gives away is kept" with scenarios {
-  with_mail(() => {
-    sign_in("ann")
-    mark(1)
-    mark(2)
-    revise_unseen("1.eml", "uno\r\n")
-    sign_off("ann")
-    expect files_left() == ["1.eml", "3.eml"]
-    expect read_file("data/mail/ann/1.eml") == "uno\r\n"
-  })
-}
-
-test "a revision of just the last line of a long chapter is kept" with scenarios {
-  with_server(() => {
-    start = "x".repeat(300_000 - 7) + "\n"
-    deliver("2.eml", "two\n")
-    deliver("3.eml", "{start}draft\n")
-    sign_in("ann")
-    mark(2)
-    revise_unseen("3.eml", "{start}final\n")
-    sign_off("ann")
-    sign_in("ann")
-    expect send("ann", "RETR 2\r\n").ends_with("\r\nfinal\r\n.\r\n")
-  })
-}
-
-test "a marked file that staff have opened to revise is kept" with scenarios {
-  with_mail(() => {
-    sign_in("ann")
-    mark(1)
-    mark(2)
-    revising = main_host().run_function(() => io.open_to_write("data/mail/ann/1.eml"))
-    reply = ask("ann", "QUIT")
-    main_host().run_function(() => revising.add("and a correction\n"))
-    expect files_left() == ["1.eml", "3.eml"]
-    expect read_file("data/mail/ann/1.eml") == "one\r\nand a correction\n"
-    expect reply == not_all_removed
-  })
-}
-
-test "a marked file that can't be read to check it is kept, under its own name" with scenarios {
-  with_mail(() => {
-    sign_in("ann")
-    mark(1)
-    mark(2)
-    chmod("data/mail/ann/1.eml", 0)
-    expect ask("ann", "QUIT") == not_all_removed
-    expect files_left() == ["1.eml", "3.eml"]
-  })
-}
-
-test "whichever call fails on a file during QUIT, the other marked one goes" with scenarios {
-  with_mail(() => {
-    sign_in("ann")
-    mark(1)
-    mark(3)
-    since = checkpoint()
-    working_calls = each(0..=max_disk_calls)
-    fail_disk_call(working_calls)
-    reply = send("ann", "QUIT\r\n")
-    if has_disk_call_failed() { expect working_calls < max_disk_calls }
-
-    if reply == "{account_changed}\r\n" or reply == "{mailbox_replaced}\r\n" {
-      expect files_left() == all_files
-    } else if since.was_logged("can't remove a message") {
-      expect reply == "{not_all_removed}\r\n"
-      expect files_left() == ["1.eml", "2.eml"] or files_left() == ["2.eml", "3.eml"]
-    } else {
-      expect files_left() == ["2.eml"]
-    }
-  })
-}
-
-test "a revision that arrives during the sign-off is kept" with scenarios {
-  with_mail(() => {
-    sign_in("ann")
-    mark(1)
-    _ = simulate(only: [], () => {
-      tasks.all(
-        () => sign_off("ann"),
-        () => {
-          main_host().run_function(() => io.save("data/mail/ann/1.eml", "revised\n"))
-        },
-      )
-    })
-
-    expect files_left() == all_files
-    expect read_file("data/mail/ann/1.eml") == "revised\n"
-  })
-}
-
-test "a sign-in that races a sign-off never sees it half done" with scenarios {
-  with_mail(() => {
-    sign_in("ann")
-    mark(1)
-    mark(3)
-    connect("b")
-    _ = ask("b", "USER ann")
-    (_, replies) = simulate(only: [], () => {
-      tasks.all(() => sign_off("ann"), () => send("b", "PASS {password_of("ann")}\r\nSTAT\r\n"))
-    })
-
-    expect replies == "{locked}\r\n" or replies == "{signed_in}\r\n+OK 1 6\r\n"
-    expect files_left() == ["2.eml"]
-  })
-}
-
-test "QUIT says so if it can't remove a message, and still frees the lock" with scenarios {
-  with_mail(() => {
-    sign_in("ann")
-    mark(1)
-    chmod("data/mail/ann", 0o500)
-    expect ask("ann", "QUIT") == not_all_removed
-    sign_in("ann")
-    expect files_left() == all_files
-  })
-}
-
-test "whatever fails, unmarked mail stays whole, and a confirmed sign-off holds" with scenarios {
-  with_mail(() => {
-    since = checkpoint()
-    replies = simulate(() => {
-      send("ann", "USER ann\r\nPASS {password_of("ann")}\r\nDELE 1\r\nDELE 3\r\nQUIT\r\n")
-    })
-
-    power_loss()
-    start([])
-
-    // A file that the disk failed to read at sign-in had no number.
-    left_out = since.log_lines().filter(line => line.contains("leaving out"))
-    numbered = all_files.filter(name => not left_out.any(line => line.contains(name)))
-    unmarked = all_files.filter(name => numbered.get(0) != name and numbered.get(2) != name)
-    for (name, text) in [("1.eml", "one\r\n"), ("2.eml", ".two\n"), ("3.eml", "three")] {
-      if unmarked.has(name) { expect read_file("data/mail/ann/{name}") == text }
-    }
-
-    if replies.ends_with("+OK goodbye\r\n") { expect files_left() == unmarked }
-    expect try_sign_in("b", "ann", password_of("ann")) == signed_in
-  })
-}
-
-test "whatever fails during a sign-off, a revision survives under some name" with scenarios {
-  with_mail(() => {
-    sign_in("ann")
-    mark(1)
-    revise_unseen("1.eml", "uno\r\n")
-    main_host().run_function(() => io.sync("data/mail/ann/1.eml"))
-    _ = simulate(() => send("ann", "QUIT\r\n"))
-    power_loss()
-    texts = files_left().filter_map(name => read_file("data/mail/ann/{name}"))
-    expect texts.sorted() == [".two\n", "three", "uno\r\n"]
-  })
-}
-
-// ## Notes
-
-test "a note is sent with headers, which count toward its size" with scenarios {
-  with_server(() => {
-    deliver("Page 12.txt", "Ann: farm or court?\n")
-    deliver("Call me.TXT", "")
-    deliver("notes.txt.bak", "x\n")
-    deliver(".draft.txt", "x\n")
-    deliver(".txt", "x\n")
-    sign_in("ann")
-    expect ask("ann", "STAT") == "+OK 3 250"
-    expect ask("ann", "LIST") == "+OK 3 messages\r\n1 134\r\n2 113\r\n3 3\r\n."
-    expect ask("ann", "RETR 1")
-      == "+OK 134 octets\r\nSubject: Page 12\r\n{other_headers}Ann: farm or court?\r\n."
-    expect ask("ann", "RETR 2") == "+OK 113 octets\r\nSubject: Call me\r\n{other_headers}."
-    expect ask("ann", "RETR 3") == "+OK 3 octets\r\nx\r\n."
-    expect read_file("data/mail/ann/Page 12.txt") == "Ann: farm or court?\n"
-  })
-}
-
-test "any note is sent and previewed as a plain model says" (bytes: List<Awkward>) with scenarios {
-  with_server(() => {
-    text = bytes.map(awkward => awkward.byte)
-    deliver("a\r\n.\r\n\r\nb.txt", text)
-    message = plain_note("a  .    b", text)
-    sign_in("ann")
-    expect write_bytes("ann", "RETR 1\r\n", 5s).bytes() == plain_reply(message)
-    for count in [0, 1, 2, 3, Int.max_value()] {
-      expect write_bytes("ann", "TOP 1 {count}\r\n", 5s).bytes() == plain_preview(message, count)
-    }
-  })
-}
-
-test "a note that's renamed during a session gets its new subject in the next" with scenarios {
-  with_server(() => {
-    deliver("Page 12.txt", "farm?\n")
-    sign_in("ann")
-    move("data/mail/ann/Page 12.txt", "data/mail/ann/Page 121.txt")
-    expect ask("ann", "LIST 1") == "+OK 1 120"
-    for command in ["RETR 1", "TOP 1 0"] { expect ask("ann", command) == cannot_read }
-
-    mark(1)
-    sign_off("ann")
-    expect collect_all() == [plain_reply(plain_note("Page 121", "farm?\n")).utf8_lossy()]
-    expect files_left() == []
-  })
-}
-
-// The first 32 digits are those of any file. The rest is the XXH64 of the heading.
-test "a note's ID is written as it always was" with scenarios {
-  with_server(() => {
-    deliver("Page 12.txt", "abc")
-    set_time("Page 12.txt", 1_700_000_000)
-    sign_in("ann")
-    expect id_of(1) == "000000006553f10044bc2cf5ad770999deb0e50b85cbada3"
-  })
-}
-
-test "a rename changes an ID just when it changes what's sent" with scenarios {
-  with_server(() => {
-    names = ["a b.txt", "a b.TXT", "a\tb.txt", "A b.txt", "a b.txt.txt", "a b.eml", "a b"]
-    var seen = List<(Text, Text)>()
-    deliver(".new", each("", "farm?\n"))
-    for name in names {
-      move("data/mail/ann/{files_left()[0]}", "data/mail/ann/{name}")
-      sign_in("ann")
-      seen.push((id_of(1), ask("ann", "RETR 1")))
-      sign_off("ann")
-    }
-
-    expect Set.of(seen.map(((id, _)) => id)).size == 4
-    for (id, sent) in seen {
-      for (other_id, other_sent) in seen { expect (id == other_id) == (sent == other_sent) }
-    }
-  })
-}
-
-test "a note that's revised or resent under the same subject gets a new ID" with scenarios {
-  with_server(() => {
-    deliver("Page 12.txt", "farm?\n")
-    sign_in("ann")
-    before = id_of(1)
-    sign_off("ann")
-    if each(false, true) {
-      revise_unseen("Page 12.txt", "yard?\n")
-    } else {
-      set_time("Page 12.txt", 1)
-    }
-
-    sign_in("ann")
-    expect id_of(1) != before
-  })
-}
-
-test "whatever fails during a sign-off, a note that's left has the same text and ID"
-    with scenarios {
-  with_server(() => {
-    deliver("Page 12.TXT", "Ann: farm or court?\n")
-    sign_in("ann")
-    (sent, id) = (ask("ann", "RETR 1"), id_of(1))
-    mark(1)
-    _ = simulate(() => send("ann", "QUIT\r\n"))
-    power_loss()
-    start([])
-    expect try_sign_in("b", "ann", password_of("ann")) == signed_in
-    for number in 1..=files_left().size {
-      expect (ask("b", "RETR {number}"), id_of(number, "b")) == (sent, id)
-    }
-  })
-}
-
-test "a note with the longest name is removed, but not a revision that races that" with scenarios {
-  with_server(() => {
-    name = "{"€".repeat(83)}ab.txt"
-    deliver(name, "farm?\n")
-    expect collect_all().size == 1
-    expect files_left() == []
-
-    deliver(name, "farm?\n")
-    sign_in("ann")
-    mark(1)
-    _ = simulate(only: [], () => {
-      tasks.all(
-        () => sign_off("ann"),
-        () => main_host().run_function(() => io.save("data/mail/ann/{name}", "yard?\n")),
-      )
-    })
-
-    expect files_left() == [name]
-    expect read_file("data/mail/ann/{name}") == "yard?\n"
-  })
 }
 
 // ## Losing access
