@@ -195,16 +195,17 @@ def a_full_server_can_still_serve_everyone_that_it_let_in():
             client.quit()
 
 
-run_checks(
-    a_chapter_arrives_whole_and_goes_on_quit,
-    a_second_server_shares_the_lock_and_an_idle_session_loses_it,
-    a_file_is_offered_once_it_is_closed,
-    a_replacement_with_the_same_name_size_and_time_is_a_new_message,
-    a_file_name_need_not_be_utf8,
-    the_data_folder_may_be_a_link_but_a_mailbox_may_not,
-    a_huge_chapter_arrives_whole,
-    previews_of_a_huge_chapter_hold_up_nobody,
-    a_crowded_mailbox_is_emptied,
-    many_translators_collect_at_once,
-    a_full_server_can_still_serve_everyone_that_it_let_in,
-)
+with server(PORT):
+    run_checks(
+        a_chapter_arrives_whole_and_goes_on_quit,
+        a_second_server_shares_the_lock_and_an_idle_session_loses_it,
+        a_file_is_offered_once_it_is_closed,
+        a_replacement_with_the_same_name_size_and_time_is_a_new_message,
+        a_file_name_need_not_be_utf8,
+        the_data_folder_may_be_a_link_but_a_mailbox_may_not,
+        a_huge_chapter_arrives_whole,
+        previews_of_a_huge_chapter_hold_up_nobody,
+        a_crowded_mailbox_is_emptied,
+        many_translators_collect_at_once,
+        a_full_server_can_still_serve_everyone_that_it_let_in,
+    )

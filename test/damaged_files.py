@@ -1,18 +1,14 @@
 #!/usr/bin/env python3
 """Has strace fail the built server's calls on one file, as a damaged disk would."""
-import contextlib
 import os
 import pathlib
-import signal
 import subprocess
-import sys
 import time
 
-from helpers import PORT, PROGRAM, add_translator, ask, fetch, refusal, server, sign_in, write
+from helpers import PORT, add_translator, ask, fetch, refusal, server, sign_in, skip_script, write
 
 if subprocess.run("strace true", shell=True, capture_output=True).returncode != 0:
-    pathlib.Path(os.environ["SKIP_FILE"]).write_text("strace can't run here")
-    sys.exit()
+    skip_script("strace can't run here")
 
 READS = "read,pread64,preadv,preadv2"
 OPENS = "openat,openat2"
@@ -28,19 +24,11 @@ def deliver():
         write(anns / f"{number}.eml", text, yesterday + 60 * number)
 
 
-@contextlib.contextmanager
 def failing_server(path, calls, error):
     """strace knows an open file by its whole path, and any other by the name in the call."""
-    command = ["strace", "-f", "-o", "trace", "-P", path.resolve(), "-P", path.name,
-               "-e", f"inject={calls}:error={error}",
-               PROGRAM, "serve", "--listen", f"127.0.0.1:{PORT}"]
-    with log.open("w") as stderr, subprocess.Popen(command, stdout=subprocess.PIPE, stderr=stderr,
-                                                   start_new_session=True) as process:
-        try:
-            assert process.stdout.readline().startswith(b"listening on")
-            yield
-        finally:
-            os.killpg(process.pid, signal.SIGTERM)
+    strace = ["strace", "-f", "-o", "trace", "-P", path.resolve(), "-P", path.name,
+              "-e", f"inject={calls}:error={error}"]
+    return server(PORT, under=strace, log=log)
 
 
 deliver()

@@ -1,39 +1,14 @@
 #!/usr/bin/env python3
 """Takes leases on a translator's files, as a file share does. A simulated disk has no leases."""
 import contextlib
-import fcntl
 import os
 import pathlib
 import select
-import signal
-import subprocess
-import sys
-import time
 
-from helpers import (PASSWORD, PORT, PROGRAM, add_translator, connect, refusal, run_checks, server,
-                     sign_in)
+from helpers import PASSWORD, PORT, add_translator, connect, refusal, run_checks, server, sign_in
+from leases import leased, prepare_for_leases, send
 
-if not hasattr(fcntl, "F_SETLEASE"):
-    pathlib.Path(os.environ["SKIP_FILE"]).write_text("only Linux has leases")
-    sys.exit()
-
-signal.signal(signal.SIGIO, signal.SIG_IGN)  # It asks a lease's holder to give it up.
-
-
-@contextlib.contextmanager
-def leased(path):
-    """Holds a write lease. It yields a function that says whether anyone is waiting for that."""
-    with open(path, "rb") as file:
-        fcntl.fcntl(file, fcntl.F_SETLEASE, fcntl.F_WRLCK)
-        yield lambda: fcntl.fcntl(file, fcntl.F_GETLEASE) != fcntl.F_WRLCK
-
-
-def send(client, line, is_wanted):
-    """Returns once the server has either replied or run into the lease."""
-    client.sock.sendall(f"{line}\r\n".encode())
-    deadline = time.monotonic() + 30
-    while not is_wanted() and not select.select([client.sock], [], [], 0.01)[0]:
-        assert time.monotonic() < deadline, line
+prepare_for_leases()
 
 
 def expect_prompt_answer(client):
@@ -161,41 +136,10 @@ def a_lease_does_not_hold_up_a_shutdown_or_cost_a_message():
     assert os.listdir(folder) == ["1.eml"]
 
 
-def a_note_is_the_same_message_after_a_kill_during_its_removal():
-    question = "Вопрос к переводчику о названии усадьбы в двенадцатой главе романа"
-    for subject in [b"Page 12", question.encode("cp1251"), b"\xfc" * 224]:
-        kill_during_removal(subject)
-
-
-def kill_during_removal(subject):
-    """The lease holds QUIT at the point where the file has been set aside."""
-    path = add_translator("hal") / os.fsdecode(subject + b".txt")
-    path.write_text("Ann: farm or court?\n")
-    command = [PROGRAM, "serve", "--listen", f"127.0.0.1:{PORT + 2}"]
-    with contextlib.ExitStack() as stack:
-        doomed = stack.enter_context(subprocess.Popen(command, stdout=subprocess.PIPE))
-        stack.callback(doomed.kill)
-        assert doomed.stdout.readline().startswith(b"listening on")
-        client = sign_in("hal", PORT + 2)
-        before = client.retr(1), client.uidl(1)
-        client.dele(1)
-        with leased(path) as is_wanted:
-            send(client, "QUIT", is_wanted)
-            stack.close()
-    assert not path.exists()
-
-    client = sign_in("hal")
-    assert client.top(1, 0)[1][0] == b"Subject: " + subject
-    assert (client.retr(1), client.uidl(1)) == before
-    client.dele(1)
-    client.quit()
-    assert os.listdir(path.parent) == []
-
-
-run_checks(
-    only_ann_waits_for_her_leased_message,
-    any_lease_at_any_step_delays_its_owner_and_changes_nothing_else,
-    a_crowd_can_wait_for_leases_at_once,
-    a_lease_does_not_hold_up_a_shutdown_or_cost_a_message,
-    a_note_is_the_same_message_after_a_kill_during_its_removal,
-)
+with server(PORT):
+    run_checks(
+        only_ann_waits_for_her_leased_message,
+        any_lease_at_any_step_delays_its_owner_and_changes_nothing_else,
+        a_crowd_can_wait_for_leases_at_once,
+        a_lease_does_not_hold_up_a_shutdown_or_cost_a_message,
+    )

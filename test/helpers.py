@@ -3,7 +3,9 @@ import contextlib
 import os
 import pathlib
 import poplib
+import signal
 import subprocess
+import sys
 import time
 
 PROGRAM = os.environ["PROGRAM"]
@@ -12,17 +14,25 @@ PASSWORD = "quill and ink"
 
 
 @contextlib.contextmanager
-def server(port, *options, max_open_files=None):
-    command = [PROGRAM, "serve", "--listen", f"127.0.0.1:{port}", *options]
+def server(port, *options, max_open_files=None, under=(), log=None, stop_with=signal.SIGTERM):
+    """Runs the built server for the length of a `with`, and checks how it ends.
+
+    `under` is a command that runs it as a child, such as strace. `log` is a path for its log.
+    """
+    command = [*under, PROGRAM, "serve", "--listen", f"127.0.0.1:{port}", *options]
     if max_open_files:
         command = ["sh", "-c", f'ulimit -n {max_open_files} && exec "$@"', "sh", *command]
-    with subprocess.Popen(command, stdout=subprocess.PIPE) as process:
+    with open(log, "w") if log else contextlib.nullcontext() as stderr:
+        process = subprocess.Popen(command, stdout=subprocess.PIPE, stderr=stderr,
+                                   start_new_session=bool(under))
+    with process:
         try:
             assert process.stdout.readline().startswith(b"listening on")
-            yield process
+            yield
         finally:
-            process.terminate()
-        assert process.wait(20) == 0
+            send_signal = os.killpg if under else os.kill
+            send_signal(process.pid, stop_with)
+        assert process.wait(20) == (0 if stop_with == signal.SIGTERM else -stop_with)
 
 
 def add_translator(name):
@@ -75,9 +85,13 @@ def write(path, text, seconds):
     os.utime(path, (seconds, seconds))
 
 
+def skip_script(reason):
+    pathlib.Path(os.environ["SKIP_FILE"]).write_text(reason)
+    sys.exit()
+
+
 def run_checks(*checks):
-    with server(PORT):
-        for check in checks:
-            start = time.monotonic()
-            check()
-            print(f"{check.__name__}: {time.monotonic() - start:.1f} s")
+    for check in checks:
+        start = time.monotonic()
+        check()
+        print(f"{check.__name__}: {time.monotonic() - start:.1f} s")
