@@ -10,7 +10,8 @@ import poplib
 import random
 import time
 
-from helpers import PORT, add_translator, refusal, run_checks, server, sign_in
+from helpers import (PORT, YESTERDAY, add_translator, let_the_disk_clock_tick, refusal, run_checks,
+                     server, sign_in, write)
 
 
 def sign_in_when_free(name):
@@ -69,23 +70,19 @@ def a_replacement_with_the_same_name_size_and_time_is_a_new_message():
     """A disk such as ext4 gives it the old file's inode too, which a simulated one doesn't."""
     path = add_translator("fay") / "1.eml"
 
-    def write(to, text):
-        to.write_bytes(text)
-        os.utime(to, (1_700_000_000, 1_700_000_000))
-
     def remove_and_write():
         path.unlink()
-        write(path, b"final\n")
+        write(path, b"final\n", YESTERDAY)
 
     def rename_twice():
         for text in [b"draft\n", b"final\n"]:
-            write(path.with_name(".new"), text)
+            write(path.with_name(".new"), text, YESTERDAY)
             path.with_name(".new").rename(path)
 
     for replace in [remove_and_write, rename_twice] * 10:
-        write(path, b"first\n")
+        write(path, b"first\n", YESTERDAY)
         client = sign_in("fay")
-        time.sleep(0.02)  # Within one tick of the disk's clock, RETR is reset instead of refused.
+        let_the_disk_clock_tick()
         replace()
         for line in [b"RETR 1\r\n", b"TOP 1 0\r\n"]:
             client.sock.sendall(line)

@@ -1,11 +1,12 @@
 #!/usr/bin/env python3
 """Has strace fail the built server's calls on one file, as a damaged disk would."""
+import itertools
 import os
 import pathlib
 import subprocess
-import time
 
-from helpers import PORT, add_translator, ask, fetch, refusal, server, sign_in, skip_script, write
+from helpers import (PORT, add_translator, ask, deliver, fetch, refusal, run_checks, server, sign_in,
+                     skip_script)
 
 if subprocess.run("strace true", shell=True, capture_output=True).returncode != 0:
     skip_script("strace can't run here")
@@ -14,54 +15,55 @@ READS = "read,pread64,preadv,preadv2"
 OPENS = "openat,openat2"
 LOOKUPS = "newfstatat,statx"
 
-yesterday = int(time.time()) - 86_400
-log = pathlib.Path("log")
-anns = add_translator("ann")
-
-
-def deliver():
-    for number, text in enumerate([b"one\n", b"two\n", b"three\n"], 1):
-        write(anns / f"{number}.eml", text, yesterday + 60 * number)
+FILES = {"1.eml": b"one\n", "2.eml": b"two\n", "3.eml": b"three\n"}
+LOG = pathlib.Path("log")
 
 
 def failing_server(path, calls, error):
     """strace knows an open file by its whole path, and any other by the name in the call."""
     strace = ["strace", "-f", "-o", "trace", "-P", path.resolve(), "-P", path.name,
               "-e", f"inject={calls}:error={error}"]
-    return server(PORT, under=strace, log=log)
+    return server(PORT, under=strace, log=LOG)
 
 
-deliver()
-with server(PORT):
-    ann = sign_in("ann")
-    second_id = ann.uidl(2).split()[2]
-
-
-def collect_around(calls, error):
-    print(f"2.eml is left out if {calls} gives {error}")
-    deliver()
-    with failing_server(anns / "2.eml", calls, error):
-        ann = sign_in("ann")
-        assert fetch(ann, "LIST") == b"1 5\r\n2 7\r\n"
-        assert fetch(ann, "RETR 2") == b"three\r\n"
-        ann.dele(1)
-        ann.dele(2)
-        ann.quit()
-    assert any("leaving out" in line and "2.eml" in line for line in log.read_text().splitlines())
-    assert os.listdir(anns) == ["2.eml"]
-
+def a_damaged_file_is_left_out_and_later_has_its_old_id():
+    folder = add_translator("ann")
+    deliver(folder, FILES)
     with server(PORT):
-        ann = sign_in("ann")
-        assert ask(ann, "STAT") == b"+OK 1 5\r\n"
-        assert ann.uidl(1) == b"+OK 1 " + second_id
+        second_id = sign_in("ann").uidl(2).split()[2]
+
+    for calls, error in itertools.product([READS, OPENS, LOOKUPS],
+                                          ["EIO", "EUCLEAN", "EBADMSG", "EOVERFLOW"]):
+        print(calls, error)
+        deliver(folder, FILES)
+        with failing_server(folder / "2.eml", calls, error):
+            ann = sign_in("ann")
+            assert fetch(ann, "LIST") == b"1 5\r\n2 7\r\n"
+            assert fetch(ann, "RETR 2") == b"three\r\n"
+            ann.dele(1)
+            ann.dele(2)
+            ann.quit()
+        log_lines = LOG.read_text().splitlines()
+        assert any("leaving out" in line and "2.eml" in line for line in log_lines)
+        assert os.listdir(folder) == ["2.eml"]
+
+        with server(PORT):
+            ann = sign_in("ann")
+            assert ask(ann, "STAT") == b"+OK 1 5\r\n"
+            assert ann.uidl(1) == b"+OK 1 " + second_id
 
 
-for calls in [READS, OPENS, LOOKUPS]:
-    for error in ["EIO", "EUCLEAN", "EBADMSG", "EOVERFLOW"]:
-        collect_around(calls, error)
+def a_sign_in_is_refused_if_the_folder_cannot_be_listed_or_no_file_can_be_opened():
+    folder = add_translator("bo")
+    deliver(folder, FILES)
+    for path, calls, error in [(folder, "getdents64", "EIO"), (folder / "2.eml", OPENS, "EMFILE"),
+                               (folder / "2.eml", OPENS, "ENFILE")]:
+        print(calls, error)
+        with failing_server(path, calls, error):
+            assert refusal("bo") == b"-ERR can't open the mailbox"
 
-for path, calls, error in [(anns, "getdents64", "EIO"), (anns / "2.eml", OPENS, "EMFILE"),
-                           (anns / "2.eml", OPENS, "ENFILE")]:
-    print(f"Sign-in is refused if {calls} gives {error}")
-    with failing_server(path, calls, error):
-        assert refusal("ann") == b"-ERR can't open the mailbox"
+
+run_checks(
+    a_damaged_file_is_left_out_and_later_has_its_old_id,
+    a_sign_in_is_refused_if_the_folder_cannot_be_listed_or_no_file_can_be_opened,
+)

@@ -5,7 +5,8 @@ import os
 import pathlib
 import select
 
-from helpers import PASSWORD, PORT, add_translator, connect, refusal, run_checks, server, sign_in
+from helpers import (PASSWORD, PORT, add_translator, connect, deliver, refusal, run_checks, server,
+                     sign_in)
 from leases import leased, prepare_for_leases, send
 
 prepare_for_leases()
@@ -81,9 +82,7 @@ def any_lease_at_any_step_delays_its_owner_and_changes_nothing_else():
 
     def session(revise, held_path=None, held_step=None):
         """Returns the replies, and the files that are left. Staff revise 1.eml after sign-in."""
-        for name in ["1.eml", "2.eml"]:
-            (folder / name).write_text(f"text of {name}\n")
-            os.utime(folder / name, (1_700_000_000, 1_700_000_000))  # so that the IDs are the same
+        deliver(folder, {"1.eml": b"text of 1.eml\n", "2.eml": b"text of 2.eml\n"})
         client, replies = connect(), []
         client.user("di")
         for step in steps:

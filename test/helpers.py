@@ -1,4 +1,4 @@
-"""What the scripts share: starting the built server, signing in and talking to it."""
+"""What the scripts share: starting the built server, delivering mail and collecting it."""
 import contextlib
 import os
 import pathlib
@@ -11,6 +11,7 @@ import time
 PROGRAM = os.environ["PROGRAM"]
 PORT = int(os.environ["PORT"])
 PASSWORD = "quill and ink"
+YESTERDAY = int(time.time()) - 86_400
 
 
 @contextlib.contextmanager
@@ -39,6 +40,22 @@ def add_translator(name):
     subprocess.run([PROGRAM, "set-password", name], input=PASSWORD, text=True, check=True,
                    stdout=subprocess.DEVNULL)
     return pathlib.Path("data/mail", name)
+
+
+def write(path, text, seconds):
+    path.write_bytes(text)
+    os.utime(path, (seconds, seconds))
+
+
+def deliver(folder, files, first_time=YESTERDAY):
+    """Writes each name's text, dated a minute after the one before."""
+    for minutes, (name, text) in enumerate(files.items()):
+        write(folder / name, text, first_time + 60 * minutes)
+
+
+def let_the_disk_clock_tick():
+    """A revision within a tick of the last write shows too late for -ERR, and gets a reset."""
+    time.sleep(0.02)
 
 
 def connect(port=PORT):
@@ -78,11 +95,6 @@ def fetch(client, line):
 def expect_refused(client, *lines):
     for line in lines:
         assert ask(client, line).startswith(b"-ERR"), line
-
-
-def write(path, text, seconds):
-    path.write_bytes(text)
-    os.utime(path, (seconds, seconds))
 
 
 def skip_script(reason):

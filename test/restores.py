@@ -2,16 +2,15 @@
 """Restores a mailbox from a backup during a session, on a real disk, which reuses inodes."""
 import os
 import shutil
-import time
 
-from helpers import PORT, add_translator, ask, expect_refused, refusal, server, sign_in, write
+from helpers import (PORT, YESTERDAY, add_translator, ask, deliver, expect_refused, refusal,
+                     run_checks, server, sign_in, write)
 
-yesterday = int(time.time()) - 86_400
-files = {"1.eml": b"one\n", "2.eml": b"two\n", "3.eml": b"three\n"}
+FILES = {"1.eml": b"one\n", "2.eml": b"two\n", "3.eml": b"three\n"}
 
+# Every check leaves her mailbox as it found it.
 anns = add_translator("ann")
-for age, (name, text) in enumerate(files.items()):
-    write(anns / name, text, yesterday + 60 * age)
+deliver(anns, FILES)
 
 
 def restore_during_a_session(path, next_line, moved_to=None):
@@ -31,32 +30,47 @@ def restore_during_a_session(path, next_line, moved_to=None):
     assert first.file.read() == b""
     assert refusal("ann") == b"-ERR [IN-USE] the mailbox is locked by another session"
     second.quit()
-    assert sorted(os.listdir(anns)) == list(files)
+    assert sorted(os.listdir(anns)) == list(FILES)
     if moved_to:
-        assert sorted(os.listdir(moved_to / anns.relative_to(path))) == list(files)
+        assert sorted(os.listdir(moved_to / anns.relative_to(path))) == list(FILES)
 
 
-with server(PORT):
-    print("1. Her folder is moved away")
+def a_session_ends_if_its_folder_is_moved_away():
     restore_during_a_session(anns, "QUIT", moved_to="old-ann")
 
-    print("2. It's removed, or a folder above it is moved away")
+
+def a_session_ends_if_its_folder_is_removed():
     restore_during_a_session(anns, "NOOP")
+
+
+def a_session_ends_if_a_folder_above_its_own_is_moved_away():
     restore_during_a_session("data/mail", "NOOP", moved_to="old-mail")
     restore_during_a_session("data", "NOOP", moved_to="old-data")
 
-    print("3. Changes inside it end no session")
+
+def changes_inside_the_folder_end_no_session():
     ann = sign_in("ann")
-    write(anns / "4.eml", b"four\n", yesterday)
+    write(anns / "4.eml", b"four\n", YESTERDAY)
     assert ask(ann, "NOOP") == b"+OK\r\n"
     (anns / "4.eml").unlink()
     assert ask(ann, "STAT") == b"+OK 3 17\r\n"
     assert len(ann.uidl()[1]) == 3
     ann.quit()
 
-print("4. The data folder is a link")
-os.rename("data", "linked")
-os.symlink("linked", "data")
+
+def a_restore_works_the_same_if_the_data_folder_is_a_link():
+    os.rename("data", "linked")
+    os.symlink("linked", "data")
+    with server(PORT):
+        restore_during_a_session(anns, "QUIT", moved_to="old-linked-ann")
+        restore_during_a_session("data", "QUIT", moved_to="old-link")
+
+
 with server(PORT):
-    restore_during_a_session(anns, "QUIT", moved_to="old-linked-ann")
-    restore_during_a_session("data", "QUIT", moved_to="old-link")
+    run_checks(
+        a_session_ends_if_its_folder_is_moved_away,
+        a_session_ends_if_its_folder_is_removed,
+        a_session_ends_if_a_folder_above_its_own_is_moved_away,
+        changes_inside_the_folder_end_no_session,
+    )
+run_checks(a_restore_works_the_same_if_the_data_folder_is_a_link)
