@@ -108,9 +108,10 @@ def the_data_folder_may_be_a_link_but_a_mailbox_may_not():
     linked.rmdir()
     linked.symlink_to("hal")
     os.symlink("data", "linked-data")
-    with server(PORT + 1, "--data", "linked-data"):
-        assert refusal("ida", PORT + 1) == b"-ERR can't open the mailbox"
-        assert sign_in("hal", PORT + 1).stat() == (1, 9)
+    for data in ["data", "linked-data"]:
+        with server(PORT + 1, "--data", data):
+            assert refusal("ida", PORT + 1) == b"-ERR can't open the mailbox"
+            assert sign_in("hal", PORT + 1).stat() == (1, 9)
 
 
 def a_huge_chapter_arrives_whole():

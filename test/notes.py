@@ -1,97 +1,111 @@
 #!/usr/bin/env python3
 """Collects notes from the built server, with real file names and times.
 
-The steps go on in order, on one data folder.
+killed_quit.py has what becomes of a note's subject in a crash.
 """
 import email
 import email.policy
 import os
-import time
 
-from helpers import PORT, add_translator, ask, expect_refused, fetch, server, sign_in, write
+from helpers import (PORT, YESTERDAY, add_translator, ask, deliver, expect_refused, fetch,
+                     let_the_disk_clock_tick, run_checks, server, sign_in, write)
 
-H = (b"MIME-Version: 1.0\r\nContent-Type: text/plain; charset=utf-8\r\n"
-     b"Content-Transfer-Encoding: 8bit\r\n\r\n")
+OTHER_HEADERS = (b"MIME-Version: 1.0\r\nContent-Type: text/plain; charset=utf-8\r\n"
+                 b"Content-Transfer-Encoding: 8bit\r\n\r\n")
 
-yesterday = int(time.time()) - 86_400
+TWO_NOTES_AND_A_CHAPTER = {
+    "Page 12.txt": b"Ann: farm or court?\n",
+    "Grüße.TXT": b"...und dann\n\nEnde",
+    "3.eml": b"Subject: Three\n\nhello\n",
+}
 
 
-def deliver(folder, *files):
-    for age, (name, text) in enumerate(files):
-        write(folder / name, text, yesterday + 60 * age)
+def heading(subject):
+    return b"Subject: " + subject + b"\r\n" + OTHER_HEADERS
 
 
 def contents(folder):
     return {path.name: (path.read_bytes(), path.stat().st_mtime_ns) for path in folder.iterdir()}
 
 
-anns, bos, cys, dis = map(add_translator, ["ann", "bo", "cy", "di"])
-deliver(anns, ("Page 12.txt", b"Ann: farm or court?\n"), ("Grüße.TXT", b"...und dann\n\nEnde"),
-        ("3.eml", b"Subject: Three\n\nhello\n"))
-delivered = contents(anns)
-
-with server(PORT):
-    print("1. Sizes")
+def a_note_is_listed_sent_and_previewed_with_headers_that_its_file_never_gets():
+    folder = add_translator("ann")
+    deliver(folder, TWO_NOTES_AND_A_CHAPTER)
+    delivered = contents(folder)
     ann = sign_in("ann")
     assert ask(ann, "STAT") == b"+OK 3 293\r\n"
     assert fetch(ann, "LIST") == b"1 134\r\n2 134\r\n3 25\r\n"
 
-    print("2. Downloads")
-    page, greetings = b"Subject: Page 12\r\n" + H, "Subject: Grüße\r\n".encode() + H
+    greetings = heading("Grüße".encode())
     assert ann.retr(1)[0] == b"+OK 134 octets"
-    assert fetch(ann, "RETR 1") == page + b"Ann: farm or court?\r\n"
+    assert fetch(ann, "RETR 1") == heading(b"Page 12") + b"Ann: farm or court?\r\n"
     assert fetch(ann, "RETR 2") == greetings + b"....und dann\r\n\r\nEnde\r\n"
     assert fetch(ann, "RETR 3") == b"Subject: Three\r\n\r\nhello\r\n"
 
-    print("3. Previews")
     assert fetch(ann, "TOP 2 0") == greetings
     assert fetch(ann, "TOP 2 1") == greetings + b"....und dann\r\n"
     assert fetch(ann, "TOP 2 2") == greetings + b"....und dann\r\n\r\n"
     assert fetch(ann, "TOP 2 9") == fetch(ann, "RETR 2")
 
-    print("4. A removal")
     ann.dele(2)
     assert ask(ann, "STAT") == b"+OK 2 159\r\n"
     ann.quit()
-    assert contents(anns) == {name: delivered[name] for name in ["Page 12.txt", "3.eml"]}
+    assert contents(folder) == {name: delivered[name] for name in ["Page 12.txt", "3.eml"]}
 
-    print("5. A revision with the same name, size and time")
-    ann = sign_in("ann")
-    time.sleep(0.02)  # Within one tick of the disk's clock, RETR is reset instead of refused.
-    write(anns / "Page 12.txt", b"Ann: farm, or yard?\n", yesterday)
-    expect_refused(ann, "RETR 1")
-    ann.dele(1)
-    ann.quit()
-    assert (anns / "Page 12.txt").exists()
-    ann = sign_in("ann")
-    assert fetch(ann, "RETR 1") == page + b"Ann: farm, or yard?\r\n"
-    ann.quit()
 
-    print("6. Only the name decides")
-    deliver(bos, ("Call me.txt", b""), ("a\tb.txt.txt", b"Subject: Old\n\nx\n"),
-            ("notes.txt.bak", b"x\n"), (".draft.txt", b"x\n"))
+def a_revision_with_the_same_name_size_and_time_is_a_new_note():
+    folder = add_translator("bo")
+    deliver(folder, TWO_NOTES_AND_A_CHAPTER)
     bo = sign_in("bo")
-    assert fetch(bo, "LIST") == b"1 113\r\n2 132\r\n3 3\r\n"
-    assert fetch(bo, "RETR 1") == b"Subject: Call me\r\n" + H
-    assert fetch(bo, "RETR 2") == b"Subject: a b.txt\r\n" + H + b"Subject: Old\r\n\r\nx\r\n"
-    assert fetch(bo, "RETR 3") == b"x\r\n"
+    let_the_disk_clock_tick()
+    write(folder / "Page 12.txt", b"Ann: farm, or yard?\n", YESTERDAY)
+    expect_refused(bo, "RETR 1")
+    bo.dele(1)
+    bo.quit()
+    assert (folder / "Page 12.txt").exists()
+    bo = sign_in("bo")
+    assert fetch(bo, "RETR 1") == heading(b"Page 12") + b"Ann: farm, or yard?\r\n"
+    bo.quit()
 
-    print("7. The longest name, and names that aren't UTF-8")
-    titles = ["€".encode() * 83 + b"ab", b"Gr\xfc\xdfe", b"\xff" * 251]
-    deliver(cys, *[(os.fsdecode(title + b".txt"), b"\xe9\n") for title in titles])
+
+def only_the_name_makes_a_note():
+    deliver(add_translator("cy"), {"Call me.txt": b"", "a\tb.txt.txt": b"Subject: Old\n\nx\n",
+                                   "notes.txt.bak": b"x\n", ".draft.txt": b"x\n"})
     cy = sign_in("cy")
-    for number, title in enumerate(titles, 1):
-        expected = b"Subject: " + title + b"\r\n" + H + b"\xe9\r\n"
-        assert fetch(cy, f"RETR {number}") == expected
-        assert cy.list(number) == b"+OK %d %d" % (number, len(expected))
-        cy.dele(number)
-    cy.quit()
-    assert os.listdir(cys) == []
+    assert fetch(cy, "LIST") == b"1 113\r\n2 132\r\n3 3\r\n"
+    assert fetch(cy, "RETR 1") == heading(b"Call me")
+    assert fetch(cy, "RETR 2") == heading(b"a b.txt") + b"Subject: Old\r\n\r\nx\r\n"
+    assert fetch(cy, "RETR 3") == b"x\r\n"
 
-    print("8. A mail program finds all of a long note in the body")
+
+def a_subject_may_fill_the_longest_name_and_need_not_be_utf8():
+    folder = add_translator("di")
+    subjects = ["€".encode() * 83 + b"ab", b"Gr\xfc\xdfe", b"\xff" * 251]
+    deliver(folder, {os.fsdecode(subject + b".txt"): b"\xe9\n" for subject in subjects})
+    di = sign_in("di")
+    for number, subject in enumerate(subjects, 1):
+        expected = heading(subject) + b"\xe9\r\n"
+        assert fetch(di, f"RETR {number}") == expected
+        assert di.list(number) == b"+OK %d %d" % (number, len(expected))
+        di.dele(number)
+    di.quit()
+    assert os.listdir(folder) == []
+
+
+def a_mail_program_finds_all_of_a_long_note_in_the_body():
     text = " indented\r\nTo: Grüße\r\n\r\n.\r\n" * 100_000
-    deliver(dis, ("Hof\r\n\r\nTo: Jürgen.txt", text.encode()))
-    _, lines, _ = sign_in("di").retr(1)
+    deliver(add_translator("ed"), {"Hof\r\n\r\nTo: Jürgen.txt": text.encode()})
+    _, lines, _ = sign_in("ed").retr(1)
     message = email.message_from_bytes(b"\r\n".join([*lines, b""]), policy=email.policy.default)
     assert len(message) == 4 and message["Subject"] == "Hof    To: Jürgen"
     assert message.get_content() == text
+
+
+with server(PORT):
+    run_checks(
+        a_note_is_listed_sent_and_previewed_with_headers_that_its_file_never_gets,
+        a_revision_with_the_same_name_size_and_time_is_a_new_note,
+        only_the_name_makes_a_note,
+        a_subject_may_fill_the_longest_name_and_need_not_be_utf8,
+        a_mail_program_finds_all_of_a_long_note_in_the_body,
+    )

@@ -1,16 +1,21 @@
 #!/usr/bin/env python3
-"""Leaves mail on the built server for a second computer, with real file times, copies and links.
-
-The steps go on in order, on one data folder.
-"""
+"""Leaves mail on the built server for a second computer, with real file times and copies."""
 import os
 import pathlib
 import re
 import shutil
-import time
 
-from helpers import (PASSWORD, PORT, add_translator, ask, connect, expect_refused, fetch, refusal,
-                     server, sign_in, write)
+from helpers import (PASSWORD, PORT, YESTERDAY, add_translator, ask, connect, deliver,
+                     expect_refused, fetch, let_the_disk_clock_tick, refusal, run_checks, server,
+                     sign_in, write)
+
+
+def add_with_two_chapters(name):
+    """Their times have a fraction of a second, which a backup may lose."""
+    folder = add_translator(name)
+    deliver(folder, {"1.eml": b"Subject: One\n\n.first\n\nthird",
+                     "2.eml": b"Subject: Two\r\n\r\ndraft\r\n"}, YESTERDAY + 0.75)
+    return folder
 
 
 def ids(client):
@@ -24,13 +29,8 @@ def copy_to_the_second(source, target):
     write(pathlib.Path(target), pathlib.Path(source).read_bytes(), int(os.stat(source).st_mtime))
 
 
-anns, bos, cys = map(add_translator, ["ann", "bo", "cy"])
-yesterday = int(time.time()) - 86_400
-write(anns / "1.eml", b"Subject: One\n\n.first\n\nthird", yesterday + 0.75)
-write(anns / "2.eml", b"Subject: Two\r\n\r\ndraft\r\n", yesterday + 60.75)
-
-with server(PORT):
-    print("1. CAPA, IDs and a busy mailbox")
+def one_computer_finds_the_ids_while_the_other_is_told_to_wait():
+    add_with_two_chapters("ann")
     ann = connect()
     assert fetch(ann, "CAPA") == b"TOP\r\nUIDL\r\nUSER\r\nRESP-CODES\r\n"
     expect_refused(ann, "UIDL", "TOP 1 0")
@@ -43,69 +43,96 @@ with server(PORT):
     assert refusal("ann") == b"-ERR [IN-USE] the mailbox is locked by another session"
     assert refusal("ann", password="a wrong guess") == b"-ERR wrong name or password"
 
-    print("2. Previews")
-    assert fetch(ann, "TOP 1 0") == b"Subject: One\r\n\r\n"
-    assert fetch(ann, "TOP 1 2") == b"Subject: One\r\n\r\n..first\r\n\r\n"
+
+def a_preview_has_the_lines_that_were_asked_for():
+    add_with_two_chapters("bo")
+    bo = sign_in("bo")
+    assert fetch(bo, "TOP 1 0") == b"Subject: One\r\n\r\n"
+    assert fetch(bo, "TOP 1 2") == b"Subject: One\r\n\r\n..first\r\n\r\n"
     for count in ["3", "9" * 25]:
-        assert fetch(ann, f"TOP 1 {count}") == b"Subject: One\r\n\r\n..first\r\n\r\nthird\r\n"
-    assert fetch(ann, "TOP 2 0") == b"Subject: Two\r\n\r\n"
-    expect_refused(ann, "TOP 1", "TOP 1 -1", "TOP 0 0", "TOP 3 0", "UIDL 3", "CAPA 1")
+        assert fetch(bo, f"TOP 1 {count}") == b"Subject: One\r\n\r\n..first\r\n\r\nthird\r\n"
+    assert fetch(bo, "TOP 2 0") == b"Subject: Two\r\n\r\n"
+    expect_refused(bo, "TOP 1", "TOP 1 -1", "TOP 0 0", "TOP 3 0", "UIDL 3", "CAPA 1")
 
-    print("3. Marks")
-    ann.dele(1)
-    assert ids(ann) == {2: b}
-    expect_refused(ann, "UIDL 1", "TOP 1 0")
-    ann.rset()
-    assert ask(ann, "UIDL 1") == b"+OK 1 %s\r\n" % a
-    ann.dele(1)
-    ann.quit()
-    assert os.listdir(anns) == ["2.eml"]
 
-print("4. A restore and a rename")
-os.rename("data", "old-data")
-shutil.copytree("old-data", "data", copy_function=copy_to_the_second)
-shutil.rmtree("old-data")
-two = (anns / "2.eml").rename(anns / "two.eml")
+def a_preview_copes_with_odd_headers():
+    deliver(add_translator("cy"), {"1.eml": b"a\n \nb\n", "2.eml": b"\na\nb\n", "3.eml": b""})
+    cy = sign_in("cy")
+    assert fetch(cy, "TOP 1 0") == b"a\r\n \r\nb\r\n"
+    assert fetch(cy, "TOP 2 1") == b"\r\na\r\n"
+    assert fetch(cy, "TOP 3 0") == b""
+    cy.quit()
+
+
+def a_marked_message_has_no_id_or_preview():
+    folder = add_with_two_chapters("di")
+    di = sign_in("di")
+    a, b = ids(di).values()
+    di.dele(1)
+    assert ids(di) == {2: b}
+    expect_refused(di, "UIDL 1", "TOP 1 0")
+    di.rset()
+    assert ask(di, "UIDL 1") == b"+OK 1 %s\r\n" % a
+    di.dele(1)
+    di.quit()
+    assert os.listdir(folder) == ["2.eml"]
+
+
+def a_revision_or_a_resent_chapter_has_a_new_id_but_a_copy_does_not():
+    folder = add_with_two_chapters("ed")
+    two = folder / "2.eml"
+    os.utime(two, (YESTERDAY + 60, YESTERDAY + 60))
+    ed = sign_in("ed")
+    a, b = ids(ed).values()
+    ed.dele(1)
+
+    # The revision has the same name, size and time.
+    let_the_disk_clock_tick()
+    write(two, b"Subject: Two\r\n\r\nfinal\r\n", YESTERDAY + 60)
+    assert ask(ed, "UIDL 2") == b"+OK 2 %s\r\n" % b
+    expect_refused(ed, "TOP 2 0")
+    ed.quit()
+    ed = sign_in("ed")
+    c = ids(ed)[1]
+    assert c not in [a, b]
+    assert fetch(ed, "TOP 1 1") == b"Subject: Two\r\n\r\nfinal\r\n"
+    ed.quit()
+
+    shutil.copy2(two, folder / "1-twin.eml")
+    ed = sign_in("ed")
+    assert ids(ed) == {1: c, 2: c}
+    ed.dele(1)
+    ed.quit()
+    assert os.listdir(folder) == ["2.eml"]
+
+    os.utime(two, (YESTERDAY + 61, YESTERDAY + 61))
+    ed = sign_in("ed")
+    assert ids(ed)[1] not in [a, b, c]
+    ed.quit()
+
+
+def an_id_survives_a_restart_a_restore_and_a_rename():
+    folder = add_with_two_chapters("fay")
+    with server(PORT):
+        fay = sign_in("fay")
+        second_id = ids(fay)[2]
+        fay.dele(1)
+        fay.quit()
+
+    os.rename("data", "old-data")
+    shutil.copytree("old-data", "data", copy_function=copy_to_the_second)
+    shutil.rmtree("old-data")
+    (folder / "2.eml").rename(folder / "two.eml")
+    with server(PORT):
+        assert ids(sign_in("fay")) == {1: second_id}
+
 
 with server(PORT):
-    ann = sign_in("ann")
-    assert ids(ann) == {1: b}
-
-    print("5. A revision with the same name, size and time")
-    time.sleep(0.02)  # Within one tick of the disk's clock, TOP is reset instead of refused.
-    write(two, b"Subject: Two\r\n\r\nfinal\r\n", yesterday + 60)
-    assert ask(ann, "UIDL 1") == b"+OK 1 %s\r\n" % b
-    expect_refused(ann, "TOP 1 0")
-    ann.quit()
-    ann = sign_in("ann")
-    c = ids(ann)[1]
-    assert c not in [a, b]
-    assert fetch(ann, "TOP 1 1") == b"Subject: Two\r\n\r\nfinal\r\n"
-    ann.quit()
-
-    print("6. An identical copy, and a chapter that's resent")
-    shutil.copy2(two, anns / "twin.eml")
-    ann = sign_in("ann")
-    assert ids(ann) == {1: c, 2: c}
-    ann.dele(1)
-    ann.quit()
-    assert os.listdir(anns) == ["two.eml"]
-    os.utime(two, (yesterday + 61, yesterday + 61))
-    ann = sign_in("ann")
-    assert ids(ann)[1] not in [a, b, c]
-    ann.quit()
-
-    print("7. Messages with odd headers")
-    for age, text in enumerate([b"a\n \nb\n", b"\na\nb\n", b""]):
-        write(bos / f"{age}.eml", text, yesterday + age)
-    bo = sign_in("bo")
-    assert fetch(bo, "TOP 1 0") == b"a\r\n \r\nb\r\n"
-    assert fetch(bo, "TOP 2 1") == b"\r\na\r\n"
-    assert fetch(bo, "TOP 3 0") == b""
-    bo.quit()
-
-    print("8. A mailbox that's a link")
-    cys.rmdir()
-    cys.symlink_to("bo")
-    assert refusal("cy") == b"-ERR can't open the mailbox"
-    assert ask(sign_in("bo"), "STAT") == b"+OK 3 17\r\n"
+    run_checks(
+        one_computer_finds_the_ids_while_the_other_is_told_to_wait,
+        a_preview_has_the_lines_that_were_asked_for,
+        a_preview_copes_with_odd_headers,
+        a_marked_message_has_no_id_or_preview,
+        a_revision_or_a_resent_chapter_has_a_new_id_but_a_copy_does_not,
+    )
+run_checks(an_id_survives_a_restart_a_restore_and_a_rename)
