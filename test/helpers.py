@@ -36,9 +36,13 @@ def server(port, *options, max_open_files=None, under=(), log=None, stop_with=si
         assert process.wait(20) == (0 if stop_with == signal.SIGTERM else -stop_with)
 
 
-def add_translator(name):
-    subprocess.run([PROGRAM, "set-password", name], input=PASSWORD, text=True, check=True,
-                   stdout=subprocess.DEVNULL)
+def run_program(*arguments, **options):
+    return subprocess.run([PROGRAM, *arguments], capture_output=True, timeout=60, **options)
+
+
+def add_translator(name, **options):
+    ran = run_program("set-password", name, input=PASSWORD.encode(), **options)
+    assert ran.returncode == 0, ran
     return pathlib.Path("data/mail", name)
 
 

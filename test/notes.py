@@ -78,6 +78,17 @@ def only_the_name_makes_a_note():
     assert fetch(cy, "RETR 3") == b"x\r\n"
 
 
+def leftovers_are_sent_and_long_lines_are_not_wrapped():
+    deliver(add_translator("fay"), {"P.txt~": b"x\n", "c.eml.filepart": b"x\n",
+                                    "...und dann.txt": b"x\n", "Long.txt": b"a" * 2500 + b"\n"})
+    fay = sign_in("fay")
+    assert fetch(fay, "LIST") == b"1 3\r\n2 3\r\n3 2612\r\n"
+    assert ask(fay, "RETR 3") == b"+OK 2612 octets\r\n"
+    expected = heading(b"Long") + b"a" * 2500 + b"\r\n.\r\n"
+    assert fay.file.read(len(expected)) == expected
+    fay.quit()
+
+
 def a_subject_may_fill_the_longest_name_and_need_not_be_utf8():
     folder = add_translator("di")
     subjects = ["€".encode() * 83 + b"ab", b"Gr\xfc\xdfe", b"\xff" * 251]
@@ -106,6 +117,7 @@ with server(PORT):
         a_note_is_listed_sent_and_previewed_with_headers_that_its_file_never_gets,
         a_revision_with_the_same_name_size_and_time_is_a_new_note,
         only_the_name_makes_a_note,
+        leftovers_are_sent_and_long_lines_are_not_wrapped,
         a_subject_may_fill_the_longest_name_and_need_not_be_utf8,
         a_mail_program_finds_all_of_a_long_note_in_the_body,
     )

@@ -1,7 +1,8 @@
 // The greeting, refused lines, the idle limit and a shutdown.
 import server/scenarios { checkpoint, send_sigterm, wait, write_bytes }
-import ./helpers/client { ask, connect, is_closed_in_silence, sign_in }
+import ./helpers/client { ask, connect, is_closed_in_silence, sign_in, sign_off }
 import ./helpers/machine { with_server }
+import ./helpers/staff { deliver }
 
 test "a client is greeted, and may leave without signing in" with scenarios {
   with_server(() => {
@@ -27,6 +28,17 @@ test "a line that's refused leaves the connection open" with scenarios {
 
     expect ask("a", "x".repeat(5000) + "QUIT") == "-ERR that line is too long"
     expect ask("a", "QUIT") == "+OK goodbye"
+  })
+}
+
+test "a line may have 512 bytes, and a longer one isn't carried out" with scenarios {
+  with_server(() => {
+    deliver("1.eml", "one\n")
+    sign_in("ann")
+    expect ask("ann", "NOOP" + " ".repeat(508)) == "+OK"
+    expect ask("ann", "DELE 1" + " ".repeat(507)) == "-ERR that line is too long"
+    expect ask("ann", "STAT") == "+OK 1 5"
+    sign_off("ann")
   })
 }
 

@@ -3,7 +3,7 @@ import io
 import tasks
 import server/scenarios { checkpoint, main_host, power_loss, read_file, remove_file, start, wait }
 import ./helpers/client {
-  ask, connect, mark, send, sign_in, sign_off, stall_in_long_chapter, try_sign_in,
+  ask, connect, id_of, mark, send, sign_in, sign_off, stall_in_long_chapter, try_sign_in,
 }
 import ./helpers/machine {
   Ending, all_files, fail_disk_call, has_disk_call_failed, interrupt, max_disk_calls, with_mail,
@@ -12,7 +12,7 @@ import ./helpers/machine {
 import ./helpers/replies {
   account_changed, locked, mailbox_replaced, no_such_message, not_all_removed, signed_in,
 }
-import ./helpers/staff { chmod, deliver, files_left, password_of, revise_unseen }
+import ./helpers/staff { chmod, deliver, files_left, move, password_of, revise_unseen }
 
 test "a marked message is hidden, and the others keep their numbers" with scenarios {
   with_mail(() => {
@@ -96,6 +96,21 @@ test "a revision that arrives under a marked message's name is kept" with scenar
     remove_file("data/mail/ann/2.eml")
     sign_off("ann")
     expect files_left() == ["1.eml", "3.eml"]
+  })
+}
+
+test "a marked file that staff rename stays, with its ID, and QUIT still says +OK" with scenarios {
+  with_server(() => {
+    deliver("1.eml", "one\n")
+    sign_in("ann")
+    id = id_of(1)
+    mark(1)
+    move("data/mail/ann/1.eml", "data/mail/ann/01.eml")
+    sign_off("ann")
+    expect files_left() == ["01.eml"]
+    sign_in("ann")
+    expect id_of(1) == id
+    sign_off("ann")
   })
 }
 

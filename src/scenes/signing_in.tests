@@ -45,6 +45,24 @@ test "PASS has to follow USER" with scenarios {
   })
 }
 
+test "a command between USER and PASS cancels the USER, but a refused line doesn't" with scenarios {
+  with_server(() => {
+    pass = "PASS {password_of("ann")}"
+    connect("a")
+    for command in ["UIDL", "TOP 1 0"] {
+      expect ask("a", "USER ann") == "+OK now send PASS"
+      expect ask("a", command) == "-ERR sign in first"
+      expect ask("a", pass) == "-ERR send USER first"
+    }
+
+    for name in ["bo", "ann"] { expect ask("a", "USER {name}") == "+OK now send PASS" }
+
+    expect ask("a", "STLS") == "-ERR unknown command or wrong arguments"
+    expect ask("a", "x".repeat(600)) == "-ERR that line is too long"
+    expect ask("a", pass) == signed_in
+  })
+}
+
 test "CAPA works at any time, and changes nothing about a sign-in" with scenarios {
   with_server(() => {
     connect("a")
