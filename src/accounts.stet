@@ -44,7 +44,7 @@ pub fn save(data: Path, name: Name, password_hash: Str) {
 pub type Translator { pub readonly name: Name, password_hash: Text }
 
 // Whether the password that they gave is still their account's. It's false if that can't be read.
-pub fn Translator.has_access(self, data: Path) -> Bool {
+pub fn Translator.is_password_current(self, data: Path) -> Bool {
   claim if result {
     last find_account(_, name) returned some((_, saved, _))
       and name == @name

@@ -85,7 +85,7 @@ pub fn run(edit connection: Connection, data: Path) {
 // session ends would be sent with none. The check and the listing take as long as they need.
 fn sign_in(edit connection: Connection, data: Path) -> Mailbox? {
   deadline = Clock.monotonic() + sign_in_limit
-  (name, password) = try tasks.cancel_when(() => read_login(edit connection, data), wait_out_limit)
+  (name, password) = try tasks.cancel_when(() => read_login(edit connection), wait_out_limit)
   open_mailbox(edit connection, data, name, password) catch Refusal { reason } {
     tasks.limit_waits(max(deadline - Clock.monotonic(), min_refusal_time), () => {
       reply(edit connection, "-ERR {reason}")
@@ -102,10 +102,17 @@ fn wait_out_limit() {
 }
 
 // Returns the name and the password, or none if the client quits.
-fn read_login(edit connection: Connection, data: Path) -> (Text, List<u8>)? {
+fn read_login(edit connection: Connection) -> (Text, List<u8>)? {
   var given_name: Text? = none
   loop {
-    command = next_command(edit connection, data, none)
+    command = match next_line(edit connection) {
+      :command(given) => given
+      :bad(line) => {
+        reply(edit connection, line.refusal)
+        continue
+      }
+    }
+
     previous_name = given_name.take()  // PASS has to be the next command after USER, but for CAPA.
     match command {
       :capa => {
@@ -177,7 +184,7 @@ fn answer_until_quit(edit connection: Connection, edit inbox: Mailbox, data: Pat
   // RETR and TOP send the part that was asked for, of the message that has had its number since
   // sign-in.
   claim before send_message(_, _, message, part) {
-    last next_command returned command
+    last next_line returned :command(command)
       and asked_for(command) is some((number, asked_part))
       and (old inbox.listing.messages).get(number - 1) == message
       and part == asked_part
@@ -185,9 +192,9 @@ fn answer_until_quit(edit connection: Connection, edit inbox: Mailbox, data: Pat
 
   claim if succeeds { send_message never failed }
 
-  // **Access can be taken away.** No command counts, not even QUIT, until it's been confirmed.
-  claim before answer(_, _, _) { is_confirmed(old inbox.owner) }
-  claim if succeeds { is_confirmed(old inbox.owner) }
+  // **An account can be taken away.** No command counts, not even QUIT, until it's been confirmed.
+  claim before answer(_, _, _) { was_password_current(old inbox.owner) }
+  claim if succeeds { was_password_current(old inbox.owner) }
 
   // **One session goes on.** Nor does a command count once staff have replaced the folder.
   claim before answer(_, _, _) { was_found_in_place(old inbox.owner, data) }
@@ -196,10 +203,29 @@ fn answer_until_quit(edit connection: Connection, edit inbox: Mailbox, data: Pat
   loop {
     invariant has_asked_marks(inbox.listing)
 
-    command = next_command(edit connection, data, inbox)
-    if command is :quit { return }
-    answer(edit connection, edit inbox, command)
+    line = next_line(edit connection)
+
+    // This goes for a bad line too, or someone who's shut out could keep the lock by sending those.
+    confirm_account_and_folder(edit connection, inbox, data)
+    match line {
+      :command(:quit) => return
+      :command(command) => answer(edit connection, edit inbox, command)
+      :bad(bad_line) => reply(edit connection, bad_line.refusal)
+    }
   }
+}
+
+// Ends the session if its password no longer counts, or its folder is no longer the mailbox.
+fn confirm_account_and_folder(edit connection: Connection, inbox: Mailbox, data: Path) {
+  // The folder comes last, since reading the account may wait.
+  has_account = inbox.owner.is_password_current(data)
+  if has_account and inbox.is_in_place(data) { return }
+
+  lost = if has_account { "mailbox" } else { "account" }
+  reply(edit connection, "-ERR can't confirm your {lost}, sign in again")
+  connection.flush()
+  connection.mark_idle()
+  fail listener.EndReason.closed
 }
 
 fn answer(edit connection: Connection, edit inbox: Mailbox, command: Command) {
@@ -282,10 +308,11 @@ spec fn asked_for(command: Command) -> (Int, Part)? {
   }
 }
 
-// Whether the translator has been found to have access since the last line was read.
-spec fn is_confirmed(translator: Translator) -> Bool {
+// Whether the translator's password has been found to be their account's since the last line was
+// read.
+spec fn was_password_current(translator: Translator) -> Bool {
   after Connection.read_line(_, _) returned _ {
-    any Translator.has_access(checked, _) returned true { checked == translator }
+    any Translator.is_password_current(checked, _) returned true { checked == translator }
   }
 }
 
@@ -303,8 +330,10 @@ spec fn has_asked_marks(listing: Listing) -> Bool {
   every number: Int {
     listing.marks.has(number)
       == (1 <= number <= listing.messages.size
-        and next_command returned :dele(number)
-        and after next_command(_) returned :rset { next_command returned :dele(number) })
+        and next_line returned :command(:dele(number))
+        and after next_line(_) returned :command(:rset) {
+          next_line returned :command(:dele(number))
+        })
   }
 }
 
@@ -430,48 +459,33 @@ pub fn send_goodbye(socket: net.Conn, reason: listener.EndReason) {
   }
 }
 
-// Refuses each line that isn't a command, but stays connected, since mail programs try out
-// extensions such as STLS and do without those that are refused.
-fn next_command(edit connection: Connection, data: Path, signed_in: read Mailbox?) -> Command {
-  // The command is the first line that is one, so none is skipped or made up.
-  claim if succeeds {
-    last Connection.read_line(_, _) returned line and protocol.parse(line) == result
+type Line = command(Command) | bad(BadLine)
+
+// A bad line is refused, but its client stays connected, since mail programs try out extensions
+// such as STLS and do without those that are refused.
+table BadLine | refusal: Str {
+  too_long    | "-ERR that line is too long"
+  unknown     | "-ERR unknown command or wrong arguments"
+}
+
+fn next_line(edit connection: Connection) -> Line {
+  // It reads one line, and no command is skipped or made up.
+  claim Connection.read_line.calls.size <= 1
+  claim if succeeds and result is :command(command) {
+    last Connection.read_line(_, _) returned line and protocol.parse(line) == command
   }
 
-  claim before Connection.read_line(_, _) {
+  claim if succeeds and result is :bad(_) {
     every Connection.read_line(_, _) returned line { protocol.parse(line) is none }
   }
 
-  loop {
-    connection.mark_idle()
-    line = connection.read_line(protocol.max_line_size) catch :too_long {
-      connection.skip_line()
-      confirm_access(edit connection, data, signed_in)
-      reply(edit connection, "-ERR that line is too long")
-      continue
-    }
-
-    confirm_access(edit connection, data, signed_in)
-    if protocol.parse(line) is some(command) { return command }
-    reply(edit connection, "-ERR unknown command or wrong arguments")
-  }
-}
-
-// Ends the session if its password no longer counts, or its folder is no longer the mailbox. Even a
-// line that's refused has to come through here, or someone who has lost access could keep the
-// mailbox locked by sending those.
-fn confirm_access(edit connection: Connection, data: Path, signed_in: read Mailbox?) {
-  inbox = signed_in else return
-
-  // The folder comes last, since reading the account may wait.
-  has_access = inbox.owner.has_access(data)
-  if has_access and inbox.is_in_place(data) { return }
-
-  lost = if has_access { "mailbox" } else { "account" }
-  reply(edit connection, "-ERR can't confirm your {lost}, sign in again")
-  connection.flush()
   connection.mark_idle()
-  fail listener.EndReason.closed
+  line = connection.read_line(protocol.max_line_size) catch :too_long {
+    connection.skip_line()
+    return :bad(:too_long)
+  }
+
+  :command(protocol.parse(line) else return :bad(:unknown))
 }
 
 fn reply(edit connection: Connection, line: Str) { connection.send("{line}\r\n") }
