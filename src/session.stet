@@ -268,26 +268,16 @@ fn answer(edit connection: Connection, edit inbox: Mailbox, command: Command) {
       reply(edit connection, "+OK {totals.count} {totals.size}")
     }
     :list_all => send_rows(edit connection, inbox.listing.rows())
-    :list(number) => match inbox.listing.get(number) {
-      some(message) => reply(edit connection, "+OK {number} {message.size}")
-      none => reply(edit connection, no_such_message)
-    }
+    :list(number) => reply(edit connection, "+OK {number} {numbered(inbox, number).size}")
     :uidl_all => send_ids(edit connection, inbox.listing)
-    :uidl(number) => match inbox.listing.get(number) {
-      some(message) => reply(edit connection, "+OK {number} {message.id()}")
-      none => reply(edit connection, no_such_message)
-    }
-    :retr(number) => match inbox.listing.get(number) {
-      some(message) => send_message(edit connection, inbox, message, :whole)
-      none => reply(edit connection, no_such_message)
-    }
-    :top(number, body_lines) => match inbox.listing.get(number) {
-      some(message) => send_message(edit connection, inbox, message, :top(body_lines))
-      none => reply(edit connection, no_such_message)
+    :uidl(number) => reply(edit connection, "+OK {number} {numbered(inbox, number).id()}")
+    :retr(number) => send_message(edit connection, inbox, numbered(inbox, number), :whole)
+    :top(number, body_lines) => {
+      send_message(edit connection, inbox, numbered(inbox, number), :top(body_lines))
     }
     :dele(number) => {
-      is_marked = inbox.mark(number)
-      reply(edit connection, if is_marked { "+OK marked" } else { no_such_message })
+      if not inbox.mark(number) { fail NoSuchMessage {} }
+      reply(edit connection, "+OK marked")
     }
     :rset => {
       inbox.unmark_all()
@@ -297,7 +287,16 @@ fn answer(edit connection: Connection, edit inbox: Mailbox, command: Command) {
     :noop => reply(edit connection, "+OK")
     :quit => {}  // Its reply has to wait for the sign-off.
     :user(_) | :pass(_) => reply(edit connection, "-ERR already signed in")
+  } catch NoSuchMessage(_) {
+    reply(edit connection, no_such_message)
   }
+}
+
+// No message has the number, or it's marked.
+type NoSuchMessage {}
+
+fn numbered(inbox: Mailbox, number: Int) -> read Message {
+  inbox.listing.get(number) else fail NoSuchMessage {}
 }
 
 spec fn asked_for(command: Command) -> (Int, Part)? {
