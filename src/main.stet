@@ -12,6 +12,7 @@ import server/listener
 import ./accounts
 import ./mailbox
 import ./session
+import ./listening
 
 // A POP3 server where translators collect their chapters.
 data Options {
@@ -35,7 +36,7 @@ fn main() {
   options = cli.read<Options>("maildrop")
   data: Path = options.data?.path() else "data"
   match options.action {
-    :serve(serving) => serve(data, serving.listen, session.listener_options(serving.idle_limit))
+    :serve(serving) => serve(data, serving.listen, listening.options(serving.idle_limit))
     :set_password(name) => set_password(data, name)
   }
 }
@@ -53,7 +54,7 @@ fn serve(data: Path, address: net.Address, options: listener.Options) {
       options,
       port => Console.line("listening on {address.line_with_port(port)}"),
       connection => session.run(edit connection, data),
-      session.send_goodbye,
+      listening.send_goodbye,
     )
     if not has_listened { tasks.quit(1) }
   }

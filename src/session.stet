@@ -1,9 +1,9 @@
 // One client's connection, from the greeting to the sign-off.
 import io
-import net
 import tasks
 import server/listener { Connection }
 import ./accounts { Translator }
+import ./conversation { capabilities, next_line, reply }
 import ./excerpt { Part }
 import ./leases
 import ./listing { Listing, Message, Row }
@@ -16,26 +16,11 @@ import ./wire
 const no_such_message = "-ERR no such message"
 const preview_follows = "+OK top of message follows"
 
-// RESP-CODES tells a mail program that a refusal may begin with a code, as in [IN-USE].
-const capabilities = "+OK capabilities follow\r\nTOP\r\nUIDL\r\nUSER\r\nRESP-CODES\r\n.\r\n"
-
 // How long a client has, from its greeting, to send the PASS that signs it in.
 const sign_in_limit = 1m
 
 // How long a refusal has to get out, if the check ran past that limit.
 const min_refusal_time = 1s
-
-pub fn listener_options(idle_limit: Duration) -> listener.Options {
-  listener.Options {
-    idle_timeout: idle_limit,
-    request_read_timeout: idle_limit,
-    write_timeout: idle_limit,
-    shutdown_timeout: 4s,
-    evict_when_full: :any_idle,      // until the client signs in
-    files_per_connection: 3,         // the mailbox's folder, its lock and one message
-    memory_per_connection: 1 << 20,  // a chunk of that message, before and after it's encoded
-  }
-}
 
 pub fn run(edit connection: Connection, data: Path) {
   // **Only on QUIT.** Mail is only removed when the last line that was read says QUIT.
@@ -449,42 +434,3 @@ fn Transcript.send(edit self, edit connection: Connection, bytes: [u8]) {
   connection.send(bytes)
   @sent = proof_only(@sent + bytes)
 }
-
-// RFC 1939 has an idle session closed without a word, and the same goes for a shutdown.
-pub fn send_goodbye(socket: net.Conn, reason: listener.EndReason) {
-  match reason {
-    :full => _ = Net.write(socket, "-ERR the server is busy, try again later\r\n")
-    :draining | :idle | :too_long | :stopped(_) | :closed | :aborted => {}
-  }
-}
-
-type Line = command(Command) | bad(BadLine)
-
-// A bad line is refused, but its client stays connected, since mail programs try out extensions
-// such as STLS and do without those that are refused.
-table BadLine | refusal: Str {
-  too_long    | "-ERR that line is too long"
-  unknown     | "-ERR unknown command or wrong arguments"
-}
-
-fn next_line(edit connection: Connection) -> Line {
-  // It reads one line, and no command is skipped or made up.
-  claim Connection.read_line.calls.size <= 1
-  claim if succeeds and result is :command(command) {
-    last Connection.read_line(_, _) returned line and protocol.parse(line) == command
-  }
-
-  claim if succeeds and result is :bad(_) {
-    every Connection.read_line(_, _) returned line { protocol.parse(line) is none }
-  }
-
-  connection.mark_idle()
-  line = connection.read_line(protocol.max_line_size) catch :too_long {
-    connection.skip_line()
-    return :bad(:too_long)
-  }
-
-  :command(protocol.parse(line) else return :bad(:unknown))
-}
-
-fn reply(edit connection: Connection, line: Str) { connection.send("{line}\r\n") }
