@@ -1,5 +1,5 @@
 import file_details
-import system { FakeDisk }
+import system { FakeDisk, FakeLog }
 
 fn disk_with_message() -> FakeDisk {
   var disk = FakeDisk.new()
@@ -54,10 +54,37 @@ test "a file isn't left out because it stays held, or no more can be opened" {
   expect find_message(folder, "1.eml") fails io.Error { reason: :too_many, .. }
 }
 
-test "a file whose read times out is left out, and isn't taken for a held one" {
+const timed_out = `"ann/1.eml (the read timed out)": the system reported an error`
+
+test "a file whose read times out is left out, and isn't taken for a held one"
+    with Log = FakeLog.new() {
   folder = io.Folder.open_to_edit("ann")
   Disk.read_at_yielding.answer_next(:timed_out)
   expect find_message(folder, "1.eml") is none
+  expect Log.lines == ["leaving out a message that can't be read: {timed_out}"]
+}
+
+test "a file that's being written, or has changed, is left out without a line in the log"
+    with Log = FakeLog.new() {
+  folder = io.Folder.open_to_edit("ann")
+  copying = folder.open_to_write("1.eml")
+  expect find_message(folder, "1.eml") is none
+
+  _ = take copying
+  Disk.open.answer_next(:failed(each(:missing, :changed, :is_folder, :not_file)))
+  expect find_message(folder, "1.eml") is none
+  expect Log.lines == []
+}
+
+test "a marked file that's being written, or whose read times out, is kept with the reason" {
+  folder = io.Folder.open_to_edit("ann")
+  listed = measure(folder, folder.list()[0])
+  revising = folder.open_to_write("1.eml")
+  expect remove_if_same(folder, "1.eml", listed) fails e and "{e}" == `"ann/1.eml": it's busy`
+
+  _ = take revising
+  Disk.read_at_yielding.answer_next(:timed_out)
+  expect remove_if_same(folder, "1.eml", listed) fails e and "{e}" == timed_out
 }
 
 test "on a full disk, a file that staff open while it's being checked is kept" {
