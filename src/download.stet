@@ -7,6 +7,7 @@ import ./listing { Message }
 import ./mailbox { Mailbox }
 import ./message_file { MessageFile }
 import ./note
+import ./trouble { Trouble }
 import ./wire
 
 const preview_follows = "+OK top of message follows"
@@ -35,7 +36,7 @@ pub fn send_message(edit connection: Connection, inbox: Mailbox, message: Messag
     :top(_) => reply(edit connection, preview_follows)
   }
 
-  _ = send_text(edit connection, file, part) catch io.Error(e) {
+  _ = send_text(edit connection, file, part) catch Trouble(e) {
     // After +OK, hanging up is the only way to say that the message isn't whole.
     Log.line("can't finish sending a message: {e}")
     fail listener.EndReason.aborted

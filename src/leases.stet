@@ -4,6 +4,7 @@
 import cores
 import io
 import tasks
+import ./trouble { Trouble }
 
 pub fn open(folder: io.Folder, name: Str) -> io.File {
   claim if succeeds { result.name == folder.name_of(name) }
@@ -23,7 +24,13 @@ fn wait_alone<T: Owned>(
   name: Str,
   call: concurrent fn() -> T fails io.Error,
 ) -> T {
-  tasks.limit_waits(0s, call) catch io.Error { reason: :busy, .. } {
-    cores.without_blocking(call) catch cores.Interrupted(_) { fail folder.error(name, :canceled) }
+  tasks.limit_waits(0s, call) catch error {
+    if error.reason is not :busy { fail Trouble.of(error) }
+    cores.without_blocking(call) catch e {
+      fail Trouble.of(match e {
+        io.Error(after_wait) => after_wait
+        cores.Interrupted(_) => folder.error(name, :canceled)
+      })
+    }
   }
 }

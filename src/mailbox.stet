@@ -7,6 +7,7 @@ import ./leases
 import ./listing { Listing, Message }
 import ./message_file { MessageFile, measure }
 import ./note
+import ./trouble { Trouble }
 
 // Staff may share the server's group, but this machine's other users have no business in there.
 const folder_mode = 0o770
@@ -86,14 +87,13 @@ pub fn open(data: Path, owner: Translator) -> Mailbox {
 fn find_message(folder: io.Folder, name: Str) -> Message? {
   claim before measure(_, found) { found.stat.kind is :file and not found.name.starts_with(".") }
 
-  measure(folder, try find_file(folder, name)) catch e {
-    if is_changed_by_staff(e) { return none }
+  measure(folder, try find_file(folder, name)) catch trouble {
+    match trouble.cause.at_sign_in {
+      :leave_out => {}
+      :leave_out_and_log => Log.line("leaving out a message that can't be read: {trouble}")
+      :refuse => fail trouble.error
+    }
 
-    // Nothing is wrong with the file, so the mailbox would only seem to have less in it.
-    if e.reason is :too_many | :busy | :canceled { fail e }
-
-    // One file that's damaged or has the wrong permissions shouldn't hold up all the others.
-    Log.line("leaving out a message that can't be read: {e}")
     return none
   }
 }
@@ -102,13 +102,8 @@ fn find_message(folder: io.Folder, name: Str) -> Message? {
 // file is still being written, so staff can also copy it in under a hidden name and then rename it.
 fn find_file(folder: io.Folder, name: Str) -> io.Entry? {
   if name.starts_with(".") { return none }
-  stat = try folder.stat(name)
+  stat = try (folder.stat(name) catch e { fail Trouble.of(e) })
   if stat.kind is :file { io.Entry { name, stat } } else { none }
-}
-
-// Whether a file couldn't be read because its name no longer stands for what was listed.
-fn is_changed_by_staff(failure: io.Error) -> Bool {
-  failure.reason is :missing | :changed | :link | :is_folder | :not_file
 }
 
 // Whether its folder is still the one in the mailbox's place. It's false if that can't be told.
@@ -235,13 +230,15 @@ fn remove_if_same(folder: io.Folder, name: Str, message: Message) -> Bool {
   if folder.stat(name) != message.file.stat { return false }
 
   // While it's open, no other file can be given its inode.
-  _checked = message_file.open_checked(folder, name, message) catch e {
-    if is_changed_by_staff(e) { return false }
-    fail e
+  _checked = message_file.open_checked(folder, name, message) catch trouble {
+    match trouble.cause.at_quit {
+      :count_as_gone => return false
+      :keep => fail trouble
+    }
   }
 
   // That read may have taken a while, and what staff are about to write would go with the file.
-  if leases.is_open_for_writing(folder, name) == true { fail folder.error(name, :busy) }
+  if leases.is_open_for_writing(folder, name) == true { fail Trouble.being_written(folder, name) }
   if folder.stat(name) != message.file.stat { return false }
   folder.remove(name, durable: false)
   true

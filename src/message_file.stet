@@ -1,14 +1,17 @@
 // Reading a message's file. Staff may replace or rewrite one at any time, and what it holds then
-// isn't the message that has its number. That fails with `:changed`.
+// isn't the message that has its number. That's one kind of `Trouble`, which is all that these
+// functions fail with.
 //
 // Its `Stat` doesn't always show that, since a copy can keep the size and the time, and a new file
 // is often given the inode of one that was just removed. So each read compares a checksum too.
 import file_details
 import io
+import system
 import xxh
 import ./leases
 import ./listing { Message }
 import ./note
+import ./trouble { Trouble }
 import ./wire
 
 const max_chunk_size = 256 << 10
@@ -33,9 +36,9 @@ pub fn measure(folder: io.Folder, entry: io.Entry) -> Message {
   claim never uses files except [files.read]
 
   file = open_listed(folder, entry.name, entry.stat)
-  if may_be_unfinished(folder, entry) { fail file.error(:changed) }
+  if may_be_unfinished(folder, entry) { fail Trouble.being_written(folder, entry.name) }
 
-  changed = file_details.metadata_of(file).changed
+  changed = time_of_last_change(file)
   var chunks = Chunks(file, entry.stat, expected: none), counter = wire.Counter()
   heading = note.heading(entry.name)
   counter.add(heading)
@@ -75,14 +78,23 @@ pub fn open_to_send(folder: io.Folder, message: Message) -> MessageFile {
   opened = MessageFile { file: open_listed(folder, message.file.name, message.file.stat), message }
 
   // The download checks the text too, but only once it's too late to refuse with -ERR.
-  if file_details.metadata_of(opened.file).changed != message.changed { opened.check_text() }
+  if time_of_last_change(opened.file) != message.changed { opened.check_text() }
   opened
 }
 
 fn open_listed(folder: io.Folder, name: Str, listed: io.Stat) -> io.File {
   file = leases.open(folder, name)
-  if file.stat() != listed { fail file.error(:changed) }
+  check_stat(file, listed)
   file
+}
+
+fn check_stat(file: io.File, listed: io.Stat) {
+  stat = file.stat() catch e { fail Trouble.of(e) }
+  if stat != listed { fail Trouble.changed(file) }
+}
+
+fn time_of_last_change(file: io.File) -> system.FileTime {
+  file_details.metadata_of(file).changed catch e { fail Trouble.of(e) }
 }
 
 fn MessageFile.check_text(self) {
@@ -143,12 +155,8 @@ pub fn Chunks.current(self) -> [u8] { @buffer[..@filled] }
 
 // Reads the next chunk. Returns false at the end, but only if that was the listed message.
 pub fn Chunks.advance(edit self) -> Bool {
-  @filled = @file.read_at(@at, edit @buffer) catch io.Error { reason: :busy, .. } {
-    // A lease only holds up an open. This is a disk that keeps retrying, as on a bad sector.
-    fail io.Error { path: "{@file.name} (the read timed out)", reason: :other }
-  }
-
-  if @filled > @listed.size - @at { fail @file.error(:changed) }
+  @filled = @file.read_at(@at, edit @buffer) catch e { fail Trouble.of_read(e) }
+  if @filled > @listed.size - @at { fail Trouble.changed(@file) }
   @at += @filled
   spec before = @checksum
   @checksum.add(@buffer[..@filled])
@@ -156,7 +164,7 @@ pub fn Chunks.advance(edit self) -> Bool {
   @text = proof_only(@text + @buffer[..@filled])
   if @filled > 0 { return true }
 
-  if @file.stat() != @listed { fail @file.error(:changed) }
-  if @expected is some(listed) and @checksum.digest() != listed { fail @file.error(:changed) }
+  check_stat(@file, @listed)
+  if @expected is some(listed) and @checksum.digest() != listed { fail Trouble.changed(@file) }
   false
 }
