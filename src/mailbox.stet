@@ -3,10 +3,9 @@
 import io
 import tasks
 import ./accounts { Name, Translator }
-import ./leases
 import ./listing { Listing, Message }
 import ./message_file { MessageFile, measure }
-import ./note
+import ./set_aside { remove_unless_changed }
 import ./trouble { Trouble }
 
 // Staff may share the server's group, but this machine's other users have no business in there.
@@ -164,84 +163,6 @@ pub fn Mailbox.sign_off(take self) -> Bool {
   }
 
   is_all_removed
-}
-
-// If staff have replaced the file, the marked message is already gone, and the new one is unread.
-// So that they can't replace it between the check and the removal, it first gets a name that they
-// don't use. That isn't a hidden one, so a file that a crash leaves there is still a message,
-// and the same one.
-fn remove_unless_changed(folder: io.Folder, message: Message) {
-  claim before remove_if_same(_, _, removed) { removed == message }
-  claim before io.Folder.rename(_, from, to) {
-    from == message.file.name and to.starts_with("set-aside-")
-  }
-
-  // A note that's left under that name is still a note.
-  claim before io.Folder.rename(_, from, to) { note.is_note(to) == note.is_note(from) }
-
-  // A durable rename opens the file, so a lease would stop every session. `sign_off` syncs later.
-  claim before io.Folder.rename(_, _, _, durable) { not durable }
-  claim before io.Folder.rename_new(_, _, _, durable) { not durable }
-
-  claim never uses files except [remove_if_same, io.Folder.rename, io.Folder.rename_new]
-
-  name = message.file.name
-  aside = note.set_aside_name(name, Random.bytes(8))
-  folder.rename(name, aside, durable: false) catch e {
-    match e.reason {
-      :missing => {}
-      // There's no room for another name, and removing mail is how to make some.
-      :full => _ = remove_if_same(folder, name, message)
-      else => fail e
-    }
-
-    return
-  }
-
-  is_removed = remove_if_same(folder, aside, message) catch e {
-    folder.rename_new(aside, name, durable: false)
-    fail e
-  }
-
-  if not is_removed { folder.rename_new(aside, name, durable: false) }
-}
-
-fn remove_if_same(folder: io.Folder, name: Str, message: Message) -> Bool {
-  // **Never a revision.** The file has been read through, and its name is looked up once more.
-  claim before io.Folder.remove(_, removed) {
-    removed == name
-      and message_file.open_checked(name: name, message: message) returned _
-      and after message_file.open_checked(_, _, _) returned _ {
-        any io.Folder.stat(_, path) returned stat { path == name and stat == message.file.stat }
-      }
-  }
-
-  // Staff weren't known to have it open for writing, once all the reading was over.
-  claim before io.Folder.remove(_, removed) {
-    after message_file.open_checked(_, _, _) returned _ {
-      any io.Folder.is_open_for_writing(_, path) returned is_open {
-        path == removed and is_open != true
-      }
-    }
-  }
-
-  claim never uses files except [files.read, io.Folder.remove]
-
-  if folder.stat(name) != message.file.stat { return false }
-
-  // While it's open, no other file can be given its inode.
-  _checked = message_file.open_checked(folder, name, message) catch trouble {
-    match trouble.cause.at_quit {
-      :count_as_gone => return false
-      :keep => fail trouble
-    }
-  }
-
-  // That read may have taken a while, and what staff are about to write would go with the file.
-  if leases.is_open_for_writing(folder, name) == true { fail Trouble.being_written(folder, name) }
-  if folder.stat(name) != message.file.stat { return false }
-  folder.remove(name, durable: false)
-  true
 }
 
 pub fn Mailbox.open_message(self, message: Message) -> MessageFile {
