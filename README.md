@@ -105,7 +105,8 @@ to be a second that it hasn't had before. A new name, or a copy that keeps the t
   a reply, whatever it has sent. That's shorter than the ten minutes that RFC 1939 asks for. A shorter
   idle limit still applies.
 - Strangers who keep reconnecting can crowd the server, in spite of that minute.
-- Replies tell an outsider nothing about an account, but their timing hasn't been compared.
+- No reply tells an outsider about an account, but the tests don't compare timing. How long a refusal
+  takes may show that a translator has signed in lately.
 - A session that stays silent after its password is changed or its account is closed keeps the lock
   until the idle limit.
 - A QUIT that's sent ahead counts, even if the client never reads its downloads.
